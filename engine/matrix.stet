@@ -1,0 +1,59 @@
+// Exact arithmetic on integer vectors and 3 by 3 matrices.
+
+pub type Vector = [Int; 3]
+
+// A matrix is a list of its rows.
+pub type Matrix = [Vector; 3]
+
+pub const identity: Matrix = [[1, 0, 0], [0, 1, 0], [0, 0, 1]]
+
+// With entries of at most this size, a product of three matrices fits in 64 bits, and so does a
+// matrix times a point. A conventional cell needs no entry above 4.
+pub const max_entry = 100_000
+
+pub fn is_small_vector(v: Vector) -> Bool {
+  -max_entry <= v[0] <= max_entry
+    and -max_entry <= v[1] <= max_entry
+    and -max_entry <= v[2] <= max_entry
+}
+
+pub fn is_small(m: Matrix) -> Bool {
+  is_small_vector(m[0]) and is_small_vector(m[1]) and is_small_vector(m[2])
+}
+
+pub fn add(u: Vector, v: Vector) -> Vector { [u[0] + v[0], u[1] + v[1], u[2] + v[2]] }
+
+pub fn scaled(v: Vector, factor: Int) -> Vector { [v[0] * factor, v[1] * factor, v[2] * factor] }
+
+pub fn dot(u: Vector, v: Vector) -> Int { u[0] * v[0] + u[1] * v[1] + u[2] * v[2] }
+
+fn cross(u: Vector, v: Vector) -> Vector {
+  [u[1] * v[2] - u[2] * v[1], u[2] * v[0] - u[0] * v[2], u[0] * v[1] - u[1] * v[0]]
+}
+
+pub fn times_column(m: Matrix, v: Vector) -> Vector { [dot(m[0], v), dot(m[1], v), dot(m[2], v)] }
+
+pub fn row_times(v: Vector, m: Matrix) -> Vector {
+  [
+    v[0] * m[0][0] + v[1] * m[1][0] + v[2] * m[2][0],
+    v[0] * m[0][1] + v[1] * m[1][1] + v[2] * m[2][1],
+    v[0] * m[0][2] + v[1] * m[1][2] + v[2] * m[2][2],
+  ]
+}
+
+pub fn product(a: Matrix, b: Matrix) -> Matrix {
+  [row_times(a[0], b), row_times(a[1], b), row_times(a[2], b)]
+}
+
+pub fn transposed(m: Matrix) -> Matrix {
+  [[m[0][0], m[1][0], m[2][0]], [m[0][1], m[1][1], m[2][1]], [m[0][2], m[1][2], m[2][2]]]
+}
+
+pub fn trace_of(m: Matrix) -> Int { m[0][0] + m[1][1] + m[2][2] }
+
+pub fn determinant(m: Matrix) -> Int { dot(m[0], cross(m[1], m[2])) }
+
+// Returns the inverse times the determinant, which needs no fractions.
+pub fn adjugate(m: Matrix) -> Matrix {
+  transposed([cross(m[1], m[2]), cross(m[2], m[0]), cross(m[0], m[1])])
+}

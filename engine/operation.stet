@@ -1,0 +1,69 @@
+// Symmetry operations, and the points that they move. Both are exact, so whether two of them are
+// the same never depends on a tolerance.
+
+import ./matrix { Matrix, Vector }
+
+// Fractional coordinates are counted in steps, of which a cell's edge has this many. It's a
+// multiple of every number up to 16 and of a million, with a further factor of 48 (see
+// `input_step`).
+export const steps_per_edge = 432_432_000_000
+
+// Whatever is typed becomes a multiple of this many steps. The number of operations that fix a
+// point always divides 48, so the mean of a typed point's images is a whole number of steps.
+pub const input_step = 48
+
+// A place in the cell, in steps along a, b and c.
+pub type Point = Vector where is_in_cell(it)
+
+fn is_in_cell(v: Vector) -> Bool {
+  0 <= v[0] < steps_per_edge and 0 <= v[1] < steps_per_edge and 0 <= v[2] < steps_per_edge
+}
+
+// Moves a position by whole edges until it's in the cell.
+pub fn wrapped(v: Vector) -> Point {
+  [v[0].floor_mod(steps_per_edge), v[1].floor_mod(steps_per_edge), v[2].floor_mod(steps_per_edge)]
+}
+
+// The operation that takes x to `rotation` x + `shift`. Operations that differ by whole edges of
+// the cell count as one.
+pub data Operation {
+  // The coefficients of x, y and z, with a row for each new coordinate.
+  rotation: Matrix,
+  // The translation, in steps (see `steps_per_edge`).
+  shift: Point,
+} where matrix.is_small(rotation)
+
+pub const identity = Operation { rotation: matrix.identity, shift: [0, 0, 0] }
+
+pub fn Operation.apply(self, point: Point) -> Point {
+  wrapped(matrix.add(matrix.times_column(@rotation, point), @shift))
+}
+
+// Returns the operation that does `first` and then this one, or none if its coefficients would be
+// too large.
+pub fn Operation.after(self, first: Operation) -> Operation? {
+  rotation = matrix.product(@rotation, first.rotation)
+  if matrix.is_small(rotation) { Operation { rotation, shift: @apply(first.shift) } } else { none }
+}
+
+pub fn Operation.is_translation(self) -> Bool { @rotation == matrix.identity }
+
+// Whether some power of this matrix is the identity, as it is for every rotation, mirror and
+// inversion of a crystal. The powers themselves could overflow, so this goes by the eigenvalues.
+pub fn has_finite_order(rotation: Matrix) -> Bool {
+  require matrix.is_small(rotation)
+
+  hand = matrix.determinant(rotation)
+  if hand.abs() != 1 { return false }
+
+  // Without its inversion, a turn by an angle has the trace 1 + 2 cos(angle), and so has its
+  // inverse.
+  turn = hand * matrix.trace_of(rotation)
+  if matrix.trace_of(matrix.adjugate(rotation)) != turn { return false }
+  match turn {
+    // Turns of 120, 90 and 60 degrees have three different eigenvalues, which rules out a shear.
+    0 | 1 | 2 => true
+    -1 | 3 => matrix.product(rotation, rotation) == matrix.identity
+    else => false
+  }
+}

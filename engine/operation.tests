@@ -1,0 +1,47 @@
+const half = steps_per_edge / 2
+const quarter = steps_per_edge / 4
+
+// -y, x, z+1/4
+const screw = Operation { rotation: [[0, -1, 0], [1, 0, 0], [0, 0, 1]], shift: [0, 0, quarter] }
+
+// -x+1/2, y, z
+const mirror = Operation { rotation: [[-1, 0, 0], [0, 1, 0], [0, 0, 1]], shift: [half, 0, 0] }
+
+test "an image is brought back into the cell" {
+  expect screw.apply([1, 2, 3 * quarter]) == [steps_per_edge - 2, 1, 0]
+}
+
+test "a product does its first operation first" (position: [i32; 3]) {
+  point = wrapped([position[0], position[1], position[2]])
+  both = screw.after(mirror) else panic("the coefficients are small")
+  expect both.apply(point) == screw.apply(mirror.apply(point))
+  expect both != mirror.after(screw)
+}
+
+test "a product whose coefficients are too large is none" {
+  shear = Operation { rotation: [[1, matrix.max_entry, 0], [0, 1, 0], [0, 0, 1]], shift: [0, 0, 0] }
+  expect shear.after(identity) == shear
+  expect shear.after(shear) is none
+}
+
+test "finite order agrees with taking powers, for every matrix of -1, 0 and 1" {
+  for code in 0..19_683 {
+    var rotation = matrix.identity
+    for at in 0..9 { rotation[at / 3][at % 3] = code / 3.pow(at) % 3 - 1 }
+
+    var power = matrix.identity
+    for _ in 0..12 { power = matrix.product(power, rotation) }
+    expect has_finite_order(rotation) == (power == matrix.identity)
+  }
+}
+
+test "finite order is judged without overflow at the largest coefficients" {
+  large = matrix.max_entry
+  expect has_finite_order([[-1, large, 0], [0, 1, 0], [0, 0, 1]])
+  expect not has_finite_order([[large, large - 1, 0], [1, 1, 0], [0, 0, 1]])
+  expect not has_finite_order([
+    [large, large, -large],
+    [large, -large, large],
+    [-large, large, large],
+  ])
+}
