@@ -2,6 +2,7 @@
 // the same never depends on a tolerance.
 
 import ./matrix { Matrix, Vector }
+import ./notation
 
 // Fractional coordinates are counted in steps, of which a cell's edge has this many. It's a
 // multiple of every number up to 16 and of a million, with a further factor of 48 (see
@@ -32,6 +33,10 @@ pub data Operation {
   // The translation, in steps (see `steps_per_edge`).
   shift: Point,
 } where matrix.is_small(rotation)
+
+Operation is Shown {
+  fn text(self) -> Text { notation.format(self) }
+}
 
 pub const identity = Operation { rotation: matrix.identity, shift: [0, 0, 0] }
 

@@ -1,0 +1,67 @@
+fn tidied(text: Str) -> Text { format(parse(text)) }
+
+test "an operation is read as a matrix and a shift" {
+  expect parse("-y, x-y, z+1/3") == Operation {
+    rotation: [[0, -1, 0], [1, -1, 0], [0, 0, 1]],
+    shift: [0, 0, steps_per_edge / 3],
+  }
+}
+
+test tidied {
+  "-x, y+1/2, -z"             => "-x, y+1/2, -z"
+  "1/2-X,+Y,1/2+Z"            => "-x+1/2, y, z+1/2"
+  "  - x + 1 / 2 ,\ty , z "   => "-x+1/2, y, z"
+  "−x, −y, −z"                => "-x, -y, -z"
+  "x-1/4, y+1, z+7/2"         => "x+3/4, y, z+1/2"
+  "-y+x, 2y, 3*z-x"           => "x-y, 2y, -x+3z"
+  "x+x, y+1/4+1/4, z+17/34"   => "2x, y+1/2, z+1/2"
+  "0, 1/2, x-x"               => "0, 1/2, 0"
+  "x+0.5, y+.25, z+1."        => "x+1/2, y+1/4, z"
+  "x+0.33, y+0.667, z+0.1666" => "x+1/3, y+2/3, z+1/6"
+  "x+0.333333333333333333333, y-0.0833, z+0.5000000000" => "x+1/3, y+11/12, z+1/2"
+  "x+0.3, y+0.34, z+0.123456" => "x+3/10, y+17/50, z+1929/15625"
+}
+
+test "what isn't an operation is refused for the right reason" {
+  expect parse(each("", "x, y", "x, y, z,", "x y z")) fails :not_three_parts
+  expect parse(each("x, , z", "x+, y, z", "x, y, z+1/", "x, y, 2*")) fails :missing_term
+  expect parse("x, y, w") fails :unexpected("w")
+  expect parse("x y, y, z") fails :unexpected("y")
+  expect parse("x+1 2, y, z") fails :unexpected("2")
+  expect parse("x+1 .5, y, z") fails :unexpected(".5")
+  expect parse("x+., y, z") fails :unexpected(".")
+  expect parse("x--y, y, z") fails :unexpected("-y")
+  expect parse("x, y, z+½") fails :unexpected("½")
+  expect parse("x+1/0, y, z") fails :zero_denominator
+}
+
+test "a number that can't be kept exactly is refused, and not rounded" {
+  expect parse(
+    each("x/2, y, z", "1/2x, y, z", "0.5*x, y, z", "3x/2, y, z")
+  ) fails :fractional_coefficient
+  expect parse(each("x+1/17, y, z", "x+0.1234567, y, z")) fails :shift_too_fine
+  expect parse(
+    each("100001x, y, z", "100000x+x, y, z", "x+99999999999999999999, y, z")
+  ) fails :number_too_large
+}
+
+test "every denominator up to 16 is exact" {
+  denominator = each(2..17)
+  expect parse("x+1/{denominator}, y, z").shift[0] * denominator == steps_per_edge
+}
+
+test "what's written reads back the same" (entries: [i16; 9], shifts: [u8; 3]) {
+  var rotation = matrix.identity, shift = [0, 0, 0]
+  for at, entry in entries { rotation[at / 3][at % 3] = entry }
+  for at, count in shifts { shift[at] = count * (steps_per_edge / 240) }
+
+  op = Operation { rotation, shift: operation.wrapped(shift) }
+  expect parse(format(op)) == op
+}
+
+test "any text is either read or refused" (picks: List<u8>) {
+  symbols = ["x", "y", "z", "+", "-", "*", "/", ".", " ", "0", "1", "3", "9999999999", "é"]
+  part = picks.map(pick => symbols[pick % symbols.size]).join("")
+  op = parse("{part}, y, z") catch _ { return }
+  expect parse(format(op)) == op
+}
