@@ -1,0 +1,35 @@
+// Space groups for the tests, with generators and orders from International Tables, volume A.
+
+import ./group { Group }
+import ./notation
+import ./operation { Operation }
+
+pub table Sample | order: Int | generators: Str {
+  p1             | 1          | ""
+  p_1            | 2          | "-x,-y,-z"
+  p21_c          | 4          | "-x,y+1/2,-z+1/2; -x,-y,-z"
+  c2_m           | 8          | "-x,y,-z; -x,-y,-z; x+1/2,y+1/2,z"
+  p212121        | 4          | "-x+1/2,-y,z+1/2; -x,y+1/2,-z+1/2"
+  pnma           | 8          | "-x+1/2,-y,z+1/2; -x,y+1/2,-z; -x,-y,-z"
+  fdd2           | 16         | "-x,-y,z; x+1/4,-y+1/4,z+1/4; x+1/2,y+1/2,z"
+  p42_mnm        | 16         | "-y+1/2,x+1/2,z+1/2; -x+1/2,y+1/2,-z+1/2; -x,-y,-z"
+  i41_amd        | 32         | "-y+1/4,x+3/4,z+1/4; -x+1/2,y,-z+1/2; -x,-y,-z; x+1/2,y+1/2,z+1/2"
+  r_3c           | 36         | "-y,x-y,z; y,x,-z+1/2; -x,-y,-z; x+2/3,y+1/3,z+1/3"
+  p61            | 6          | "x-y,x,z+1/6"
+  p63_mmc        | 24         | "x-y,x,z+1/2; y,x,-z; -x,-y,-z"
+  pa_3           | 24         | "-x+1/2,-y,z+1/2; z,x,y; -x,-y,-z"
+  fm_3m          | 192        | "-y,x,z; z,x,y; -x,-y,-z; x,y+1/2,z+1/2"
+  fd_3m          | 192        | "-x+3/4,-y+1/4,z+1/2; z,x,y; y+3/4,x+1/4,-z+1/2; -x,-y,-z; x,y+1/2,z+1/2"
+  ia_3d          | 96         | "-x+1/2,-y,z+1/2; z,x,y; y+3/4,x+1/4,-z+1/4; -x,-y,-z"
+}
+
+// Splits operations that have semicolons between them.
+pub fn texts(generators: Str) -> List<Text> {
+  generators.split(';').filter(text => not text.is_blank()).map(text => copy text)
+}
+
+pub fn parsed(generators: Str) -> List<Operation> {
+  texts(generators).map(text => notation.parse(text))
+}
+
+pub fn closed(generators: Str) -> Group { group.close(parsed(generators), 512) }
