@@ -57,3 +57,15 @@ pub fn determinant(m: Matrix) -> Int { dot(m[0], cross(m[1], m[2])) }
 pub fn adjugate(m: Matrix) -> Matrix {
   transposed([cross(m[1], m[2]), cross(m[2], m[0]), cross(m[0], m[1])])
 }
+
+pub fn diagonal(entry: Int) -> Matrix { [[entry, 0, 0], [0, entry, 0], [0, 0, entry]] }
+
+pub fn divided_vector(v: Vector, divisor: Int) -> Vector {
+  require divisor != 0, v.all(entry => entry % divisor == 0)
+
+  [v[0] / divisor, v[1] / divisor, v[2] / divisor]
+}
+
+pub fn divided(m: Matrix, divisor: Int) -> Matrix {
+  [divided_vector(m[0], divisor), divided_vector(m[1], divisor), divided_vector(m[2], divisor)]
+}

@@ -1,10 +1,17 @@
 // Every reason for which the library refuses its input, and the words that explain each.
 
+import ./cell
 import ./matrix
 import ./notation { Flaw }
 import ./operation { Operation }
 
 pub type Refusal =
+  // This edge isn't a length that a cell can have.
+  | bad_edge(name: Text, length: F64)
+  // This angle isn't between 0 and 180 degrees.
+  | bad_angle(name: Text, degrees: F64)
+  // The three angles can't meet at the corner of a solid.
+  | no_volume
   // This text isn't an operation.
   | unreadable(text: Text, flaw: Flaw)
   // Repeating this generator never brings back the identity.
@@ -19,6 +26,11 @@ pub type Refusal =
 Refusal is Shown {
   fn text(self) -> Text {
     match self {
+      :bad_edge(name, length) =>
+        "the edge {name} is {length} Å, and has to be from {cell.min_edge} to {cell.max_edge} Å"
+      :bad_angle(name, degrees) =>
+        "the angle {name} is {degrees}°, and has to be between 0° and 180°"
+      :no_volume => "the cell has no volume: each angle has to be less than the other two together, and all three less than 360°"
       :unreadable(text, flaw) => "can't read the operation \"{text}\": {flaw}"
       :endless_generator(generator) =>
         "({generator}) can't be in a crystal's group: {why_endless(generator)}"

@@ -1,0 +1,87 @@
+// A unit cell's shape, and the lengths and angles that it gives to vectors in fractional
+// coordinates.
+
+import ./matrix { Matrix, Vector }
+import ./refusal { Refusal }
+
+// Edges are in ångströms, and angles in degrees. Alpha is between b and c, beta between a and c,
+// and gamma between a and b.
+pub data Cell { a: F64, b: F64, c: F64, alpha: F64, beta: F64, gamma: F64 }
+
+// These are far from any real crystal. Within them no product of lengths overflows, and a step of
+// a coordinate is far smaller than an atom.
+pub const min_edge = 1e-6
+pub const max_edge = 1e6
+
+// A flat cell, such as one with three angles of 120 degrees, has a volume of rounding noise and not
+// of zero. This is the least volume that counts, as a share of a * b * c.
+const min_volume_share = 1e-6
+
+// The dot products of a cell's edges with one another.
+pub type Metric { products: [[F64; 3]; 3] }
+
+pub fn Metric.of(cell: Cell) -> Metric fails Refusal {
+  for (name, length) in [("a", cell.a), ("b", cell.b), ("c", cell.c)] {
+    if not min_edge <= length <= max_edge { fail Refusal.bad_edge(name, length) }
+  }
+
+  for (name, angle) in [("alpha", cell.alpha), ("beta", cell.beta), ("gamma", cell.gamma)] {
+    if not 0.0 < angle < 180.0 { fail Refusal.bad_angle(name, angle) }
+  }
+
+  bc = cell.b * cell.c * cosine(cell.alpha)
+  ac = cell.a * cell.c * cosine(cell.beta)
+  ab = cell.a * cell.b * cosine(cell.gamma)
+  metric = Metric {
+    products: [[cell.a * cell.a, ab, ac], [ab, cell.b * cell.b, bc], [ac, bc, cell.c * cell.c]],
+  }
+
+  if metric.volume_squared() < (min_volume_share * cell.a * cell.b * cell.c).powi(2) {
+    fail Refusal.no_volume
+  }
+
+  metric
+}
+
+// This form is exactly zero for a right angle.
+fn cosine(degrees: F64) -> F64 { (90.0 - degrees).to_radians().sin() }
+
+fn Metric.volume_squared(self) -> F64 { [0, 1, 2].sum(at => @products[0][at] * @cofactor(0, at)) }
+
+fn Metric.cofactor(self, row: Int, column: Int) -> F64 {
+  (r, s) = ((row + 1) % 3, (row + 2) % 3)
+  (c, d) = ((column + 1) % 3, (column + 2) % 3)
+  @products[r][c] * @products[s][d] - @products[r][d] * @products[s][c]
+}
+
+pub fn Metric.dot(self, u: Vector, v: Vector) -> F64 {
+  var total = 0.0
+  for i in 0..3 {
+    for j in 0..3 { total += F64(u[i]) * F64(v[j]) * @products[i][j] }
+  }
+
+  total
+}
+
+pub fn Metric.length(self, v: Vector) -> F64 { @dot(v, v).sqrt() }
+
+// Returns the angle between two vectors, in degrees.
+pub fn Metric.angle(self, u: Vector, v: Vector) -> F64 {
+  // Rounding can take the cosine of parallel vectors just past 1.
+  (@dot(u, v) / (@length(u) * @length(v))).clamp(-1.0, 1.0).acos().to_degrees()
+}
+
+// Returns the mean of this metric's images, which a group of rotations leaves exactly as it is.
+pub fn Metric.averaged_over(self, rotations: [Matrix]) -> Metric {
+  var products = [[0.0; 3]; 3]
+  for rotation in rotations {
+    images = matrix.transposed(rotation)
+    for i in 0..3 {
+      for j in 0..3 {
+        products[i][j] += @dot(images[i], images[j]) / F64(rotations.size)
+      }
+    }
+  }
+
+  Metric { products }
+}
