@@ -1,6 +1,7 @@
 // Every reason for which the library refuses its input, and the words that explain each.
 
 import ./cell
+import ./fit { Distortion }
 import ./matrix
 import ./notation { Flaw }
 import ./operation { Operation }
@@ -20,6 +21,8 @@ pub type Refusal =
   | endless_product(first: Operation, second: Operation, product: Operation)
   // The operations have more pure translations than `max_lattice_points`.
   | too_many_lattice_points(limit: Int)
+  // This operation, a generator or a product of them, doesn't keep the cell's lengths and angles.
+  | misfit(operation: Operation, distortion: Distortion)
   // The axes are so slanted that a coefficient would be over 100,000.
   | too_skewed
 
@@ -36,6 +39,7 @@ Refusal is Shown {
         "({generator}) can't be in a crystal's group: {why_endless(generator)}"
       :endless_product(first, second, product) => "the operations never close into a crystal's group: ({first}) followed by ({second}) is ({product}), and {why_endless(product)}"
       :too_many_lattice_points(limit) => "the operations' shifts add up to more than {limit} lattice points in the cell; check the shifts, or for a supercell raise max_lattice_points"
+      :misfit(op, distortion) => "({op}) doesn't fit the cell: it would change {distortion}"
       :too_skewed => "the axes are so slanted that a coefficient would be over {matrix.max_entry}"
     }
   }

@@ -1,5 +1,6 @@
 // Space groups for the tests, with generators and orders from International Tables, volume A.
 
+import ./cell { Cell }
 import ./group { Group }
 import ./notation
 import ./operation { Operation }
@@ -21,6 +22,29 @@ pub table Sample | order: Int | generators: Str {
   fm_3m          | 192        | "-y,x,z; z,x,y; -x,-y,-z; x,y+1/2,z+1/2"
   fd_3m          | 192        | "-x+3/4,-y+1/4,z+1/2; z,x,y; y+3/4,x+1/4,-z+1/2; -x,-y,-z; x,y+1/2,z+1/2"
   ia_3d          | 96         | "-x+1/2,-y,z+1/2; z,x,y; y+3/4,x+1/4,-z+1/4; -x,-y,-z"
+}
+
+pub fn cell_of(
+  a: F64,
+  b: F64,
+  c: F64,
+  alpha: F64 = 90.0,
+  beta: F64 = 90.0,
+  gamma: F64 = 90.0,
+) -> Cell {
+  Cell { a, b, c, alpha, beta, gamma }
+}
+
+// Returns a cell of the sample's crystal system.
+pub fn Sample.cell(self) -> Cell {
+  match self {
+    :p1 | :p_1 => cell_of(7.1, 8.3, 9.7, 81.0, 102.0, 113.0)
+    :p21_c | :c2_m => cell_of(11.2, 8.3, 9.7, beta: 124.0)
+    :p212121 | :pnma | :fdd2 => cell_of(11.2, 8.3, 9.7)
+    :p42_mnm | :i41_amd => cell_of(8.3, 8.3, 11.2)
+    :r_3c | :p61 | :p63_mmc => cell_of(8.3, 8.3, 13.1, gamma: 120.0)
+    :pa_3 | :fm_3m | :fd_3m | :ia_3d => cell_of(11.2, 11.2, 11.2)
+  }
 }
 
 // Splits operations that have semicolons between them.

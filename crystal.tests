@@ -1,0 +1,58 @@
+import ./engine/samples { Sample, cell_of, texts }
+
+fn grown(cell: Cell, generators: Str, options: Options = Options {}) -> Crystal {
+  Crystal.new(cell, texts(generators), options)
+}
+
+fn refusal_of(cell: Cell, generators: Str) -> Text {
+  _ = grown(cell, generators) catch refusal { return "{refusal}" }
+  "accepted"
+}
+
+test "each sample fits a cell of its own system" {
+  sample = each(Sample.all)
+  expect grown(sample.cell(), sample.generators).operations().size == sample.order
+}
+
+test "no sample with a rotation fits a triclinic cell" {
+  sample = each(Sample.all.filter(sample => sample.order > 2))
+  expect grown(Sample.p1.cell(), sample.generators) fails :misfit(_, _)
+}
+
+test "a misfit names the operation, and the length or angle that it would change" {
+  expect refusal_of(cell_of(5.0, 5.2, 7.0), "-y,x,z")
+    == "(-y, x, z) doesn't fit the cell: it would change the length of a from 5 Å to 5.2 Å"
+  expect refusal_of(cell_of(5.0, 6.0, 7.0, beta: 95.0), "-x,-y,z+1/2")
+    == "(-x, -y, z+1/2) doesn't fit the cell: it would change the angle between a and c from 95° to 85°"
+}
+
+test "a cell that's typed with rounding fits, and the tolerances can be changed" {
+  expect grown(cell_of(5.431, 5.43, 5.432, 90.01, 89.99), Sample.fm_3m.generators) succeeds
+  expect grown(cell_of(5.0, 5.01, 7.0), "-y,x,z") fails :misfit(_, _)
+  expect grown(cell_of(5.0, 5.01, 7.0), "-y,x,z", Options { length_tolerance: 0.01 }) succeeds
+  expect grown(cell_of(5.0, 6.0, 7.0, 90.1), "-x,y,-z") fails :misfit(_, _)
+  expect grown(cell_of(5.0, 6.0, 7.0, 90.1), "-x,y,-z", Options { angle_tolerance: 0.3 }) succeeds
+}
+
+test "a product that doesn't fit is refused, though each generator fits" {
+  cell = cell_of(10.0, 10.008, 10.016)
+  expect grown(cell, each("y,x,z", "x,z,y")) succeeds
+  expect grown(cell, "y,x,z; x,z,y") fails :misfit(_, _)
+}
+
+test "slanted edges don't hide a misfit" {
+  // With a at 90° to b - 40a, the mirror would fit. Here that angle is 89.5°.
+  cell = cell_of(5.0, 200.1423, 7.0, gamma: 1.7178)
+  expect grown(cell, "-x-80y,y,z") fails :misfit(_, _)
+}
+
+test "each refusal explains itself" {
+  cube = cell_of(5.0, 5.0, 5.0)
+  expect refusal_of(cube, "x,y,w") == `can't read the operation "x,y,w": "w" isn't expected here`
+  expect refusal_of(cube, "2x,y,z")
+    == "(2x, y, z) can't be in a crystal's group: it multiplies volumes by 2"
+  expect refusal_of(cube, "-y,x,z; -y,x-y,z")
+    == "the operations never close into a crystal's group: (-y, x, z) followed by (-y, x-y, z) is (-x, -x-y, z), and it shears or stretches the crystal further each time that it's repeated"
+  expect refusal_of(cube, "x+0.001,y,z").contains("more than 512 lattice points")
+  expect refusal_of(cell_of(5.0, -1.0, 5.0), "").starts_with("the edge b is -1 Å")
+}
