@@ -1,0 +1,25 @@
+//! A small caller, which prints what a viewer would draw for rutile.
+use std::{error::Error, process::ExitCode};
+use stet_crystal::{Cell, Crystal, Options};
+
+fn show() -> Result<(), Box<dyn Error>> {
+    let cell = Cell { a: 4.594, b: 4.594, c: 2.959, alpha: 90.0, beta: 90.0, gamma: 90.0 };
+    let generators = ["-y+1/2, x+1/2, z+1/2", "-x+1/2, y+1/2, -z+1/2", "-x, -y, -z"];
+    let crystal = Crystal::new(&cell, &generators.map(String::from), &Options::default())?;
+
+    println!("Operations");
+    for operation in crystal.operations()? {
+        println!("  {operation}");
+    }
+    Ok(())
+}
+
+fn main() -> ExitCode {
+    match show() {
+        Ok(()) => ExitCode::SUCCESS,
+        Err(error) => {
+            eprintln!("{error}");
+            ExitCode::FAILURE
+        }
+    }
+}
