@@ -1,4 +1,4 @@
-import ./engine/samples { Sample, cell_of, texts }
+import ./engine/samples { Sample, cell_of, has_shape, texts }
 
 fn grown(cell: Cell, generators: Str, options: Options = Options {}) -> Crystal {
   Crystal.new(cell, texts(generators), options)
@@ -55,4 +55,13 @@ test "each refusal explains itself" {
     == "the operations never close into a crystal's group: (-y, x, z) followed by (-y, x-y, z) is (-x, -x-y, z), and it shears or stretches the crystal further each time that it's repeated"
   expect refusal_of(cube, "x+0.001,y,z").contains("more than 512 lattice points")
   expect refusal_of(cell_of(5.0, -1.0, 5.0), "").starts_with("the edge b is -1 Å")
+}
+
+test "a face-centered cube reduces to a rhombohedron, even if it's typed with rounding" {
+  cell = each(cell_of(4.0, 4.0, 4.0), cell_of(4.0, 4.001, 3.999, 90.02))
+  reduced = grown(cell, Sample.fm_3m.generators).reduced_cell()
+  edge = 8.0.sqrt()
+  expect has_shape(reduced.cell, cell_of(edge, edge, edge, 60.0, 60.0, 60.0))
+  expect reduced.lattice_points == 4
+  expect reduced.edges.all(row => row.count(entry => entry.abs() == 0.5) == 2)
 }

@@ -85,3 +85,16 @@ pub fn Metric.averaged_over(self, rotations: [Matrix]) -> Metric {
 
   Metric { products }
 }
+
+// Returns the shape of the cell whose edges are the rows of `edges`, divided by `denominator`.
+pub fn Metric.cell_with(self, edges: Matrix, denominator: Int) -> Cell {
+  [a, b, c] = edges
+  Cell {
+    a: @length(a) / F64(denominator),
+    b: @length(b) / F64(denominator),
+    c: @length(c) / F64(denominator),
+    alpha: @angle(b, c),
+    beta: @angle(a, c),
+    gamma: @angle(a, b),
+  }
+}

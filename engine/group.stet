@@ -55,3 +55,6 @@ fn finite_product(first: Operation, second: Operation) -> Operation fails Refusa
 pub fn Group.lattice_points(self) -> List<operation.Point> {
   @operations.filter(op => op.is_translation()).map(op => op.shift)
 }
+
+// Returns the point group.
+pub fn Group.rotations(self) -> List<Matrix> { Set.of(@operations.map(op => op.rotation)).keys() }

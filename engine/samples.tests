@@ -2,6 +2,7 @@
 
 import ./cell { Cell }
 import ./group { Group }
+import ./matrix { Matrix }
 import ./notation
 import ./operation { Operation }
 
@@ -57,3 +58,32 @@ pub fn parsed(generators: Str) -> List<Operation> {
 }
 
 pub fn closed(generators: Str) -> Group { group.close(parsed(generators), 512) }
+
+pub fn has_shape(cell: Cell, expected: Cell, tolerance: F64 = 1e-6) -> Bool {
+  cell.a.is_near(expected.a, tolerance)
+    and cell.b.is_near(expected.b, tolerance)
+    and cell.c.is_near(expected.c, tolerance)
+    and cell.alpha.is_near(expected.alpha, tolerance)
+    and cell.beta.is_near(expected.beta, tolerance)
+    and cell.gamma.is_near(expected.gamma, tolerance)
+}
+
+// Adds one edge to another, or with `to` equal to `from`, cycles the three.
+pub data Slant { from: Axis, to: Axis, times: Few }
+pub type Axis = Int where 0 <= it <= 2
+pub type Few = Int where -2 <= it <= 2
+pub type Slants = List<Slant> where it.size <= 4
+
+// Returns other edges for the same lattice, with the same hand.
+pub fn slanted_edges(slants: [Slant]) -> Matrix {
+  var edges = matrix.identity
+  for slant in slants {
+    if slant.from == slant.to {
+      edges = [edges[1], edges[2], edges[0]]
+    } else {
+      edges[slant.to] = matrix.add(edges[slant.to], matrix.scaled(edges[slant.from], slant.times))
+    }
+  }
+
+  edges
+}

@@ -11,6 +11,9 @@ fn show() -> Result<(), Box<dyn Error>> {
     for operation in crystal.operations()? {
         println!("  {operation}");
     }
+
+    let Cell { a, b, c, alpha, beta, gamma } = crystal.reduced_cell()?.cell;
+    println!("Reduced cell\n  {a:.3} {b:.3} {c:.3} Å, {alpha:.2}° {beta:.2}° {gamma:.2}°");
     Ok(())
 }
 

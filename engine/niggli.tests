@@ -1,0 +1,100 @@
+import ./cell { Cell }
+import ./samples { Sample, Slants, cell_of, closed, has_shape, slanted_edges }
+
+fn reduced(cell: Cell, generators: Str = "") -> Cell {
+  metric = Metric.of(cell)
+  found = reduce(closed(generators).lattice_points(), metric)
+  metric.cell_with(found.edges, found.denominator)
+}
+
+// A cell as a·a, b·b, c·c, 2 b·c, 2 a·c and 2 a·b. Whole numbers make ties exact, and common.
+type Form = [Int; 6]
+
+fn cell_of_form(form: Form) -> Cell {
+  (a, b, c) = (F64(form[0]).sqrt(), F64(form[1]).sqrt(), F64(form[2]).sqrt())
+  cosines = [F64(form[3]) / (b * c), F64(form[4]) / (a * c), F64(form[5]) / (a * b)]
+  angles = cosines.map(twice => (twice / 2.0).acos().to_degrees())
+  cell_of(a, b, c, angles[0], angles[1], angles[2])
+}
+
+// Niggli's conditions, as International Tables states them.
+fn is_niggli(form: Form) -> Bool {
+  [a, b, c, xi, eta, zeta] = form
+  if not (a <= b <= c and xi.abs() <= b and eta.abs() <= a and zeta.abs() <= a) { return false }
+  if (a == b and xi.abs() > eta.abs()) or (b == c and eta.abs() > zeta.abs()) { return false }
+  if xi > 0 and eta > 0 and zeta > 0 {
+    return (xi != b or zeta <= 2 * eta)
+      and (eta != a or zeta <= 2 * xi)
+      and (zeta != a or eta <= 2 * xi)
+  }
+
+  excess = a + b + xi + eta + zeta
+  xi <= 0
+    and eta <= 0
+    and zeta <= 0
+    and excess >= 0
+    and (xi != -b or zeta == 0)
+    and (eta != -a or zeta == 0)
+    and (zeta != -a or eta == 0)
+    and (excess != 0 or 2 * (a + eta) + zeta <= 0)
+}
+
+fn small_niggli_forms(largest: Int) -> List<Form> {
+  var forms = List<Form>()
+  for a in 1..=largest {
+    for b in a..=largest {
+      for c in b..=largest {
+        for xi in -b..=b {
+          for eta in -a..=a {
+            for zeta in -a..=a {
+              if is_niggli([a, b, c, xi, eta, zeta]) { forms.push([a, b, c, xi, eta, zeta]) }
+            }
+          }
+        }
+      }
+    }
+  }
+
+  forms
+}
+
+test "every small Niggli cell is kept as it is, and is found again from slanted edges" {
+  set_time_limit(120s)
+  forms = small_niggli_forms(6)
+  expect forms.size > 2000
+  for form in forms {
+    cell = cell_of_form(form)
+    metric = Metric.of(cell)
+    expect reduce([[0, 0, 0]], metric).edges == matrix.identity
+    expect has_shape(reduced(metric.cell_with([[2, -1, 1], [1, 0, 3], [1, -1, -1]], 1)), cell)
+  }
+}
+
+test "the example in Křivý and Gruber's paper" {
+  expect has_shape(reduced(cell_of_form([9, 27, 4, -5, -4, -22])), cell_of_form([4, 9, 9, 9, 3, 4]))
+}
+
+test "every description of a lattice reduces to one cell, of the same hand" (slants: Slants) {
+  cell = each(Sample.p1, :c2_m, :pnma, :p61, :pa_3).cell()
+  metric = Metric.of(Metric.of(cell).cell_with(slanted_edges(slants), 1))
+  found = reduce([[0, 0, 0]], metric)
+  expect matrix.determinant(found.edges) == 1
+  expect has_shape(metric.cell_with(found.edges, 1), reduced(cell))
+}
+
+test "centering and supercells reduce to a primitive cell" {
+  (edge, angle) = (12.0.sqrt(), (-1.0 / 3.0).acos().to_degrees())
+  expect has_shape(
+    reduced(cell_of(4.0, 4.0, 4.0), "x+1/2,y+1/2,z+1/2"),
+    cell_of(edge, edge, edge, angle, angle, angle),
+  )
+  expect has_shape(reduced(cell_of(15.0, 8.0, 5.0), "x+1/5,y,z; x,y+1/2,z"), cell_of(3.0, 4.0, 5.0))
+
+  // These hexagonal axes describe a primitive cube.
+  hexagonal = cell_of(50.0.sqrt(), 50.0.sqrt(), 75.0.sqrt(), gamma: 120.0)
+  expect has_shape(reduced(hexagonal, "x+2/3,y+1/3,z+1/3"), cell_of(5.0, 5.0, 5.0))
+}
+
+test "a needle of a cell keeps its right angles" {
+  expect has_shape(reduced(cell_of(1e6, 2.0, 3.0)), cell_of(2.0, 3.0, 1e6))
+}
