@@ -9,17 +9,40 @@ import ./engine/group { Group }
 import ./engine/matrix
 import ./engine/niggli
 import ./engine/notation
-import ./engine/operation { Operation }
+import ./engine/operation { Operation, Point }
 import ./engine/options { Options }
 import ./engine/refusal { Refusal }
+import ./engine/sites { Ruler }
 
-// A cell with its symmetry. It never changes once it's made.
+// A cell with its symmetry and its atoms. It never changes once it's made.
 pub type Crystal {
   cell: Cell,
   // The cell's metric, with whatever misfit the tolerances allowed averaged out.
   metric: Metric,
   group: Group,
   reduction: Basis,
+  atoms: List<SettledAtom>,
+}
+
+type SettledAtom { label: Text, point: Point, moved: F64 }
+
+// One of the unique atoms, with its position in fractional coordinates.
+pub data Atom { label: Text, position: [F64; 3] }
+
+// All the copies of one unique atom.
+pub data Orbit {
+  label: Text,
+  // How far the atom was moved to put it exactly on its mirrors and axes, in ångströms.
+  moved: F64,
+  // Each equivalent place once, beginning with the atom's own. Their number is its multiplicity.
+  sites: List<Site>,
+}
+
+pub data Site {
+  // Fractional coordinates, each at least 0 and less than 1.
+  position: [F64; 3],
+  // An operation that takes the orbit's first site here.
+  operation: Operation,
 }
 
 // The primitive cell with the shortest edges, in Niggli's setting.
@@ -33,10 +56,11 @@ pub data ReducedCell {
   lattice_points: Int,
 }
 
-// Makes a crystal from its cell and a few generating operations, written like `-x, y+1/2, -z`. The
-// identity and the translations by whole edges are implied. Centering is a generator like any
-// other, such as `x+1/2, y+1/2, z`.
-export fn Crystal.new(cell: Cell, generators: [Text], options: Options) -> Crystal fails Refusal {
+// Makes a crystal from its cell, its unique atoms and a few generating operations, written like
+// `-x, y+1/2, -z`. The identity and the translations by whole edges are implied. Centering is a
+// generator like any other, such as `x+1/2, y+1/2, z`.
+export fn Crystal.new(cell: Cell, generators: [Text], atoms: [Atom], options: Options) -> Crystal
+    fails Refusal {
   given_metric = Metric.of(cell)
   symmetry = group.close(generators.map(text => parse_operation(text)), options.max_lattice_points)
   short_edges = basis.shortened(matrix.identity, given_metric)
@@ -50,7 +74,31 @@ export fn Crystal.new(cell: Cell, generators: [Text], options: Options) -> Cryst
 
   metric = given_metric.averaged_over(symmetry.rotations())
   reduction = niggli.reduce(symmetry.lattice_points(), metric)
-  Crystal { cell, metric, group: symmetry, reduction }
+  repeat = metric.cell_with(reduction.edges, reduction.denominator).a
+  if repeat < sites.min_repeat_per_merge_distance * options.merge_distance {
+    fail Refusal.lattice_too_fine(repeat)
+  }
+
+  ruler = Ruler { metric, short_edges: Basis.new(basis.shortened(short_edges, metric), 1) }
+  settled = settle_all(atoms, symmetry, ruler, options.merge_distance)
+  Crystal { cell, metric, group: symmetry, reduction, atoms: settled }
+}
+
+fn settle_all(
+  atoms: [Atom],
+  symmetry: Group,
+  ruler: Ruler,
+  merge_distance: F64,
+) -> List<SettledAtom> fails Refusal {
+  var settled = List<SettledAtom>()
+  for at, atom in atoms {
+    typed = sites.point_at(atom.position) else fail Refusal.bad_position(at, atom.label)
+    point = sites.settle(typed, symmetry, ruler, merge_distance)
+      else fail Refusal.no_common_site(at, atom.label)
+    settled.push(SettledAtom { label: atom.label, point, moved: ruler.distance(typed, point) })
+  }
+
+  settled
 }
 
 // Reads one operation, written like `-x, y+1/2, -z`.
@@ -64,6 +112,17 @@ export fn Crystal.cell(self) -> Cell { @cell }
 // Returns every operation of the group, centering included. The identity comes first, and then the
 // generators.
 export fn Crystal.operations(self) -> List<Operation> { @group.operations }
+
+// Returns the whole cell's contents, as an orbit for each unique atom, in the order that they were
+// given.
+export fn Crystal.fill(self) -> List<Orbit> {
+  @atoms.map(atom => Orbit {
+    label: atom.label,
+    moved: atom.moved,
+    sites: sites.images_of(atom.point, @group.operations)
+      .map(image => Site { position: sites.position_of(image.point), operation: image.operation }),
+  })
+}
 
 // Returns the Niggli cell of the lattice that the cell's edges and the group's centering span.
 export fn Crystal.reduced_cell(self) -> ReducedCell {

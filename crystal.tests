@@ -1,7 +1,7 @@
 import ./engine/samples { Sample, cell_of, has_shape, texts }
 
 fn grown(cell: Cell, generators: Str, options: Options = Options {}) -> Crystal {
-  Crystal.new(cell, texts(generators), options)
+  Crystal.new(cell, texts(generators), [], options)
 }
 
 fn refusal_of(cell: Cell, generators: Str) -> Text {

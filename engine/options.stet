@@ -1,6 +1,10 @@
 // The tolerances, and the one limit, that a caller can change.
 
 pub data Options {
+  // Copies of an atom that are at most this many ångströms apart are one atom. The default allows
+  // for coordinates of two decimal places in a cell of up to 25 Å, and of three in one of up to 250
+  // Å.
+  merge_distance: F64 = 0.3,
   // How much an operation may change a length, as a share of that length.
   length_tolerance: F64 = 0.001,
   // How much an operation may change an angle, in degrees.
@@ -8,6 +12,6 @@ pub data Options {
   // The most lattice points that the cell may have. A conventional cell has up to 4, and a
   // supercell more. Without a limit, a mistyped shift could generate billions of operations.
   max_lattice_points: LatticePointLimit = 512,
-} where 0.0 < length_tolerance < 1.0 and 0.0 < angle_tolerance < 180.0
+} where merge_distance >= 0.0 and 0.0 < length_tolerance < 1.0 and 0.0 < angle_tolerance < 180.0
 
 pub type LatticePointLimit = Int where 1 <= it <= 10_000

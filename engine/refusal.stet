@@ -25,6 +25,12 @@ pub type Refusal =
   | misfit(operation: Operation, distortion: Distortion)
   // The axes are so slanted that a coefficient would be over 100,000.
   | too_skewed
+  // The lattice repeats after this many ångströms, which is under three times `merge_distance`.
+  | lattice_too_fine(repeat: F64)
+  // The atom at this index has a coordinate that isn't a finite number.
+  | bad_position(atom: Size, label: Text)
+  // The atom at this index overlaps its own copies, and there's no one place to merge them at.
+  | no_common_site(atom: Size, label: Text)
 
 Refusal is Shown {
   fn text(self) -> Text {
@@ -40,6 +46,9 @@ Refusal is Shown {
       :endless_product(first, second, product) => "the operations never close into a crystal's group: ({first}) followed by ({second}) is ({product}), and {why_endless(product)}"
       :too_many_lattice_points(limit) => "the operations' shifts add up to more than {limit} lattice points in the cell; check the shifts, or for a supercell raise max_lattice_points"
       :misfit(op, distortion) => "({op}) doesn't fit the cell: it would change {distortion}"
+      :lattice_too_fine(repeat) => "the lattice repeats every {repeat.round_to(6)} Å, which is too fine to tell one atom from the next; check the edges and the shifts, or lower merge_distance"
+      :bad_position(_, label) => "the atom {label} has a coordinate that isn't a finite number"
+      :no_common_site(_, label) => "the atom {label} overlaps its own copies, but the operations that make them have no point in common; move it, or lower merge_distance"
       :too_skewed => "the axes are so slanted that a coefficient would be over {matrix.max_entry}"
     }
   }

@@ -1,15 +1,27 @@
 //! A small caller, which prints what a viewer would draw for rutile.
 use std::{error::Error, process::ExitCode};
-use stet_crystal::{Cell, Crystal, Options};
+use stet_crystal::{Atom, Cell, Crystal, Options};
 
 fn show() -> Result<(), Box<dyn Error>> {
     let cell = Cell { a: 4.594, b: 4.594, c: 2.959, alpha: 90.0, beta: 90.0, gamma: 90.0 };
     let generators = ["-y+1/2, x+1/2, z+1/2", "-x+1/2, y+1/2, -z+1/2", "-x, -y, -z"];
-    let crystal = Crystal::new(&cell, &generators.map(String::from), &Options::default())?;
+    let atoms = [
+        Atom { label: "Ti".into(), position: [0.0, 0.0, 0.0] },
+        Atom { label: "O".into(), position: [0.305, 0.3048, 0.0] },
+    ];
+    let crystal = Crystal::new(&cell, &generators.map(String::from), &atoms, &Options::default())?;
 
     println!("Operations");
     for operation in crystal.operations()? {
         println!("  {operation}");
+    }
+
+    println!("Atoms");
+    for orbit in crystal.fill()? {
+        for site in orbit.sites {
+            let [x, y, z] = site.position;
+            println!("  {:2} {x:.4} {y:.4} {z:.4}  by {}", orbit.label, site.operation);
+        }
     }
 
     let Cell { a, b, c, alpha, beta, gamma } = crystal.reduced_cell()?.cell;

@@ -1,18 +1,19 @@
 //! Calls the built library as a viewer would.
-use stet_crystal::{stet, Cell, Crystal, Distortion, Options, Refusal, STEPS_PER_EDGE};
+use stet_crystal::{stet, Atom, Cell, Crystal, Distortion, Options, Refusal, STEPS_PER_EDGE};
 
 fn boxed(a: f64, b: f64, c: f64) -> Cell {
     Cell { a, b, c, alpha: 90.0, beta: 90.0, gamma: 90.0 }
 }
 
-fn grow(cell: Cell, generators: &[&str]) -> Result<Crystal, stet::Error<Refusal>> {
+fn grow(cell: Cell, generators: &[&str], positions: &[[f64; 3]]) -> Result<Crystal, stet::Error<Refusal>> {
     let generators: Vec<String> = generators.iter().map(|text| text.to_string()).collect();
-    Crystal::new(&cell, &generators, &Options::default())
+    let atoms: Vec<Atom> = positions.iter().map(|&position| Atom { label: "X".into(), position }).collect();
+    Crystal::new(&cell, &generators, &atoms, &Options::default())
 }
 
 #[test]
 fn an_operation_arrives_as_numbers_and_as_text() {
-    let operations = grow(boxed(5.0, 6.0, 7.0), &["-X,1/2+Y,-Z"]).unwrap().operations().unwrap();
+    let operations = grow(boxed(5.0, 6.0, 7.0), &["-X,1/2+Y,-Z"], &[]).unwrap().operations().unwrap();
     assert_eq!(operations.len(), 2);
     assert_eq!(operations[1].rotation, [[-1, 0, 0], [0, 1, 0], [0, 0, -1]]);
     assert_eq!(operations[1].shift, [0, STEPS_PER_EDGE / 2, 0]);
@@ -21,7 +22,7 @@ fn an_operation_arrives_as_numbers_and_as_text() {
 
 #[test]
 fn a_refusal_arrives_as_a_case_and_as_an_explanation() {
-    let error = grow(boxed(5.0, 5.2, 7.0), &["-y,x,z"]).unwrap_err();
+    let error = grow(boxed(5.0, 5.2, 7.0), &["-y,x,z"], &[]).unwrap_err();
     assert_eq!(
         error.to_string(),
         "(-y, x, z) doesn't fit the cell: it would change the length of a from 5 Å to 5.2 Å"
@@ -35,6 +36,15 @@ fn a_refusal_arrives_as_a_case_and_as_an_explanation() {
 #[test]
 fn a_tolerance_that_is_not_a_number_is_rejected() {
     let options = Options { length_tolerance: f64::NAN, ..Options::default() };
-    let result = Crystal::new(&boxed(5.0, 6.0, 7.0), &[], &options);
+    let result = Crystal::new(&boxed(5.0, 6.0, 7.0), &[], &[], &options);
     assert!(matches!(result, Err(stet::Error::Call(_))));
+}
+
+#[test]
+fn an_atom_that_is_nearly_on_a_mirror_appears_once() {
+    let crystal = grow(boxed(5.0, 6.0, 7.0), &["x,-y,z"], &[[0.1, 0.499, 0.3]]).unwrap();
+    let orbits = crystal.fill().unwrap();
+    assert_eq!(orbits[0].sites.len(), 1);
+    assert_eq!(orbits[0].sites[0].position, [0.1, 0.5, 0.3]);
+    assert!((orbits[0].moved - 0.006).abs() < 1e-9);
 }

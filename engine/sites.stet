@@ -1,0 +1,96 @@
+// Puts an atom exactly on the mirrors and axes that it's meant to be on, and copies it to each
+// equivalent place.
+//
+// The tolerance is used once, to settle where the atom is. Its copies are then compared exactly, so
+// there's no chain of near misses whose result depends on the order of the operations.
+
+import arrays
+import ./basis { Basis }
+import ./cell { Metric }
+import ./group { Group }
+import ./matrix { Vector }
+import ./operation { Operation, Point, input_step, steps_per_edge }
+
+// Returns the point that's nearest to these fractional coordinates, or none if one isn't finite.
+pub fn point_at(position: [F64; 3]) -> Point? {
+  var steps = [0, 0, 0]
+  for axis, coordinate in position {
+    count = coordinate.floor_mod(1.0) * F64(steps_per_edge / input_step)
+    steps[axis] = input_step * try count.round().to_int()
+  }
+
+  operation.wrapped(steps)
+}
+
+pub fn position_of(point: Point) -> [F64; 3] {
+  arrays.map(point, steps => F64(steps) / F64(steps_per_edge))
+}
+
+// Measures between points, across the cell's faces where that's shorter.
+pub data Ruler { metric: Metric, short_edges: Basis }
+
+// Along a cell's shortest edges, rounding each coordinate finds the shortest way between two
+// points, as long as that's less than the shortest edge divided by this (or in fact by the root of
+// 8).
+pub const min_repeat_per_merge_distance = 3.0
+
+fn Ruler.offset(self, from: Point, to: Point) -> Vector {
+  direct = matrix.add(to, matrix.scaled(from, -1))
+  along_short_edges = matrix.row_times(direct, @short_edges.inverse)
+  half = steps_per_edge / 2
+  nearest = arrays.map(along_short_edges, steps => (steps + half).floor_mod(steps_per_edge) - half)
+  matrix.row_times(nearest, @short_edges.edges)
+}
+
+// Returns the distance between two points that are near one another, in ångströms. For others it
+// may be too large.
+pub fn Ruler.distance(self, from: Point, to: Point) -> F64 {
+  @metric.length(@offset(from, to)) / F64(steps_per_edge)
+}
+
+// Returns the place for an atom, where each of its images is either the atom itself or further away
+// than `merge_distance`. That's none if the operations which nearly fix it have no point in common.
+pub fn settle(typed: Point, symmetry: Group, ruler: Ruler, merge_distance: F64) -> Point? {
+  var point = typed
+
+  // Moving onto a mirror can bring an axis within reach. Each pass at least doubles the number of
+  // operations that fix the point.
+  loop {
+    near =
+      symmetry.operations.filter(op => ruler.distance(point, op.apply(point)) <= merge_distance)
+    if near.all(op => op.apply(point) == point) { return point }
+
+    // A group with a second lattice point has a translation, which fixes nothing.
+    site_group = group.close(near, 1) catch refusal {
+      if refusal is :too_many_lattice_points(_) { return none }
+      panic("a subgroup of a closed group didn't close")
+    }
+
+    point = center_of_images(typed, site_group.operations, ruler)
+    if site_group.operations.any(op => op.apply(point) != point) { return none }
+  }
+}
+
+fn center_of_images(typed: Point, operations: [Operation], ruler: Ruler) -> Point {
+  var total = [0, 0, 0]
+  for op in operations {
+    total = matrix.add(total, ruler.offset(typed, op.apply(typed)))
+  }
+
+  operation.wrapped(matrix.add(typed, matrix.divided_vector(total, operations.size)))
+}
+
+// One copy of a point, and the first operation that puts it there.
+pub data Image { point: Point, operation: Operation }
+
+pub fn images_of(point: Point, operations: [Operation]) -> List<Image> {
+  var images = List<Image>(), seen = Set<Point>()
+  for op in operations {
+    image = op.apply(point)
+    if seen.has(image) { continue }
+    seen.add(image)
+    images.push(Image { point: image, operation: op })
+  }
+
+  images
+}

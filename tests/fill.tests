@@ -1,0 +1,108 @@
+import /crystal { Atom, Crystal, Orbit }
+import /engine/cell { Cell }
+import /engine/options { Options }
+import /engine/samples { Sample, cell_of, texts }
+
+fn orbit_of(
+  cell: Cell,
+  generators: Str,
+  position: [F64; 3],
+  options: Options = Options {},
+) -> Orbit {
+  Crystal.new(cell, texts(generators), [Atom { label: "X", position }], options).fill()[0]
+}
+
+fn multiplicity(sample: Sample, position: [F64; 3]) -> Int {
+  orbit_of(sample.cell(), sample.generators, position).sites.size
+}
+
+// These are Wyckoff positions from International Tables, most of them typed with rounding.
+test multiplicity {
+  :p1, [0.0, 0.0, 0.0]            => 1
+  :p_1, [0.5, 0.9999, 0.0001]     => 1
+  :p21_c, [0.5, 0.0, 0.501]       => 2
+  :p21_c, [0.0, 0.25, 0.25]       => 4
+  :c2_m, [0.25, 0.25, 0.0]        => 4
+  :pnma, [0.13, 0.2499, 0.41]     => 4
+  :p42_mnm, [0.305, 0.3048, 0.0]  => 4
+  :i41_amd, [0.0, 0.75, 0.12]     => 4
+  :r_3c, [0.333, 0.667, 0.019]    => 12
+  :r_3c, [0.306, 0.0, 0.25]       => 18
+  :p61, [0.0, 0.0, 0.0]           => 6
+  :p63_mmc, [0.33, 0.67, 0.25]    => 2
+  :p63_mmc, [0.333, 0.666, 0.062] => 4
+  :p63_mmc, [0.167, 0.333, 0.25]  => 6
+  :pa_3, [0.385, 0.384, 0.385]    => 8
+  :fm_3m, [-0.0001, 1.0, 2.0001]  => 4
+  :fm_3m, [0.05, 0.12, 0.21]      => 192
+  :fd_3m, [0.13, 0.125, 0.12]     => 8
+  :fd_3m, [0.262, 0.262, 0.263]   => 32
+  :ia_3d, [0.375, 0.0, 0.25]      => 24
+}
+
+test "a rounded atom is put exactly on its axis, and only moved across it" {
+  orbit = orbit_of(Sample.p63_mmc.cell(), "-y,x-y,z; -x,-y,-z", [0.333, 0.667, 0.123])
+  expect orbit.sites.map(site => site.position)
+    == [[1.0 / 3.0, 2.0 / 3.0, 0.123], [2.0 / 3.0, 1.0 / 3.0, 0.877]]
+  expect orbit.moved.is_near(8.3 * 3.0.sqrt() / 3000.0, 1e-9)
+}
+
+test "the default allows for the rounding that it says it does" {
+  (edge, position) =
+    each((25.0, [0.33, 0.67, 0.0]), (250.0, [0.333, 0.667, 0.0]), (250.0, [0.333, 0.666, 0.0]))
+  expect orbit_of(cell_of(edge, edge, 9.0, gamma: 120.0), "-y,x-y,z", position).sites.size == 1
+}
+
+test "an atom that's clear of a mirror keeps both copies, and isn't moved" {
+  cell = cell_of(10.0, 10.0, 10.0)
+  orbit = orbit_of(cell, "-x,y,z", [0.016, 0.2, 0.3])
+  expect orbit.sites.map(site => site.position) == [[0.016, 0.2, 0.3], [0.984, 0.2, 0.3]]
+  expect orbit.moved == 0.0
+  expect orbit_of(cell, "-x,y,z", [0.014, 0.2, 0.3]).sites.size == 1
+  expect orbit_of(cell, "-x,y,z", [0.014, 0.2, 0.3], Options { merge_distance: 0.1 }).sites.size
+    == 2
+}
+
+test "a ring of copies merges whole, though only its neighbors are within the distance" {
+  orbit = orbit_of(cell_of(10.0, 10.0, 10.0, gamma: 120.0), "x-y,x,z", [0.025, 0.0, 0.3])
+  expect orbit.sites.map(site => site.position) == [[0.0, 0.0, 0.3]]
+}
+
+test "nearness is measured the short way round in a slanted cell" {
+  // b - 300a is 6 Å long, and at right angles to a.
+  cell = cell_of(5.0, 1500.0.hypot(6.0), 7.0, gamma: 6.0.atan2(1500.0).to_degrees())
+  orbit = orbit_of(cell, "-x,-y,-z", [-1.5, 0.005, 0.0])
+  expect orbit.sites.map(site => site.position) == [[0.0, 0.0, 0.0]]
+}
+
+test "atoms that share a site both appear" {
+  atoms = ["Fe", "Mg"].map(label => Atom { label, position: [0.0, 0.0, 0.0] })
+  filled =
+    Crystal.new(Sample.fm_3m.cell(), texts(Sample.fm_3m.generators), atoms, Options {}).fill()
+  expect filled.map(orbit => "{orbit.sites.size} {orbit.label}") == ["4 Fe", "4 Mg"]
+}
+
+test "coordinates are below 1, even for an atom just under a face" {
+  orbit = orbit_of(Sample.p1.cell(), "", [-1e-17, 1.0 - 1e-16, 1e300])
+  expect orbit.sites[0].position == [0.0, 0.0, 0.0]
+}
+
+test "a coordinate that isn't a number is refused" {
+  expect orbit_of(Sample.p1.cell(), "", [
+    0.0,
+    each(F64.nan(), F64.infinity()),
+    0.0,
+  ]) fails :bad_position(0, "X")
+}
+
+test "a mistyped shift that makes the lattice finer than an atom is refused" {
+  expect orbit_of(cell_of(5.0, 6.0, 7.0), "-x,y+0.51,-z", [0.1, 0.2, 0.3]) fails :lattice_too_fine(
+    _
+  )
+}
+
+test "an atom that overlaps its copies around a screw axis is refused" {
+  expect orbit_of(cell_of(5.0, 5.0, 1.5, gamma: 120.0), "x-y,x,z+1/6", [
+    0.0, 0.0, 0.0,
+  ]) fails :no_common_site(0, "X")
+}
