@@ -2,6 +2,7 @@
 // reflections must be missing.
 
 import arrays
+import ./engine/absence { Absence, IndexLimits, Reflection }
 import ./engine/basis { Basis }
 import ./engine/cell { Cell, Metric }
 import ./engine/fit
@@ -133,4 +134,32 @@ export fn Crystal.reduced_cell(self) -> ReducedCell {
     given_edges: @reduction.inverse,
     lattice_points: denominator,
   }
+}
+
+// Returns why the reflection (h k l) must be missing, or none if symmetry allows it.
+export fn Crystal.absence(self, reflection: Reflection) -> Absence? {
+  absence.find(reflection, @group.operations)
+}
+
+// Returns every systematic absence whose h, k and l are within plus or minus these limits, in order
+// of h, then k, then l.
+export fn Crystal.absences(self, limits: IndexLimits) -> List<Absence> {
+  absence.list(limits, @group.operations, _ => true)
+}
+
+// Returns every systematic absence whose planes are at least `min_spacing` ångströms apart, in
+// order of h, then k, then l. The work grows as the cell's volume divided by `min_spacing` cubed.
+export fn Crystal.absences_to_resolution(self, min_spacing: F64) -> List<Absence> fails Refusal {
+  if not min_spacing > 0.0 { fail Refusal.bad_resolution(min_spacing) }
+
+  // Rounding mustn't decide whether a reflection that's exactly at the limit is listed.
+  reach = (1.0 + 1e-9) / min_spacing
+  var limits: IndexLimits = [0, 0, 0]
+  for axis, edge in matrix.identity {
+    limits[axis] = (@metric.length(edge) * reach).floor().to_int(0, matrix.max_entry)
+      else fail Refusal.bad_resolution(min_spacing)
+  }
+
+  reciprocal = @metric.reciprocal()
+  absence.list(limits, @group.operations, reflection => reciprocal.length(reflection) <= reach)
 }

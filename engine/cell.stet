@@ -54,6 +54,17 @@ fn Metric.cofactor(self, row: Int, column: Int) -> F64 {
   @products[r][c] * @products[s][d] - @products[r][d] * @products[s][c]
 }
 
+// Returns the metric in which the length of (h k l) is one over the spacing of its planes.
+pub fn Metric.reciprocal(self) -> Metric {
+  volume_squared = @volume_squared()
+  var products = [[0.0; 3]; 3]
+  for i in 0..3 {
+    for j in 0..3 { products[i][j] = @cofactor(i, j) / volume_squared }
+  }
+
+  Metric { products }
+}
+
 pub fn Metric.dot(self, u: Vector, v: Vector) -> F64 {
   var total = 0.0
   for i in 0..3 {

@@ -31,6 +31,8 @@ pub type Refusal =
   | bad_position(atom: Size, label: Text)
   // The atom at this index overlaps its own copies, and there's no one place to merge them at.
   | no_common_site(atom: Size, label: Text)
+  // This spacing isn't positive, or would take an index past 100,000.
+  | bad_resolution(min_spacing: F64)
 
 Refusal is Shown {
   fn text(self) -> Text {
@@ -49,6 +51,7 @@ Refusal is Shown {
       :lattice_too_fine(repeat) => "the lattice repeats every {repeat.round_to(6)} Å, which is too fine to tell one atom from the next; check the edges and the shifts, or lower merge_distance"
       :bad_position(_, label) => "the atom {label} has a coordinate that isn't a finite number"
       :no_common_site(_, label) => "the atom {label} overlaps its own copies, but the operations that make them have no point in common; move it, or lower merge_distance"
+      :bad_resolution(min_spacing) => "the resolution is {min_spacing} Å, and has to be positive and keep h, k and l within {matrix.max_entry}"
       :too_skewed => "the axes are so slanted that a coefficient would be over {matrix.max_entry}"
     }
   }

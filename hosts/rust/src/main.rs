@@ -26,6 +26,13 @@ fn show() -> Result<(), Box<dyn Error>> {
 
     let Cell { a, b, c, alpha, beta, gamma } = crystal.reduced_cell()?.cell;
     println!("Reduced cell\n  {a:.3} {b:.3} {c:.3} Å, {alpha:.2}° {beta:.2}° {gamma:.2}°");
+
+    println!("Absences to 1.5 Å, without negative indices");
+    for absence in crystal.absences_to_resolution(1.5)? {
+        if absence.reflection.iter().all(|&index| index >= 0) {
+            println!("  {absence}");
+        }
+    }
     Ok(())
 }
 

@@ -1,5 +1,5 @@
 //! Calls the built library as a viewer would.
-use stet_crystal::{stet, Atom, Cell, Crystal, Distortion, Options, Refusal, STEPS_PER_EDGE};
+use stet_crystal::{stet, Atom, Cause, Cell, Crystal, Distortion, Options, Refusal, STEPS_PER_EDGE};
 
 fn boxed(a: f64, b: f64, c: f64) -> Cell {
     Cell { a, b, c, alpha: 90.0, beta: 90.0, gamma: 90.0 }
@@ -47,4 +47,23 @@ fn an_atom_that_is_nearly_on_a_mirror_appears_once() {
     assert_eq!(orbits[0].sites.len(), 1);
     assert_eq!(orbits[0].sites[0].position, [0.1, 0.5, 0.3]);
     assert!((orbits[0].moved - 0.006).abs() < 1e-9);
+}
+
+#[test]
+fn an_absence_arrives_with_its_operation() {
+    let crystal = grow(boxed(5.0, 6.0, 7.0), &["-x,y+1/2,-z"], &[]).unwrap();
+    let absences = crystal.absences(&[2, 2, 2]).unwrap();
+    let reflections: Vec<_> = absences.iter().map(|absence| absence.reflection).collect();
+    assert_eq!(reflections, [[0, -1, 0], [0, 1, 0]]);
+    assert_eq!(absences[0].cause, Cause::ScrewAxis);
+    assert_eq!(absences[0].operation.to_string(), "-x, y+1/2, -z");
+    assert_eq!(crystal.absence(&[0, 2, 0]).unwrap(), None);
+}
+
+#[test]
+fn an_index_out_of_range_is_rejected_and_the_crystal_still_works() {
+    let crystal = grow(boxed(5.0, 6.0, 7.0), &["-x,y+1/2,-z"], &[]).unwrap();
+    assert!(crystal.absence(&[0, i64::MAX, 0]).is_err());
+    assert!(crystal.absences(&[1, -1, 1]).is_err());
+    assert!(crystal.absence(&[0, 99_999, 0]).unwrap().is_some());
 }
