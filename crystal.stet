@@ -136,6 +136,20 @@ export fn Crystal.reduced_cell(self) -> ReducedCell {
   }
 }
 
+// Returns the same crystal in its reduced cell, with the same origin. Its operations, atoms and
+// reflections are all in terms of the reduced edges.
+export fn Crystal.reduced(self) -> Crystal {
+  // Operations that differ only by centering become one.
+  carried = Set.of(@group.operations.map(op => @reduction.carry_operation(op))).keys()
+  Crystal {
+    cell: @reduced_cell().cell,
+    metric: @metric.with_edges(@reduction.edges, @reduction.denominator),
+    group: group.close(carried, 1) catch _ { panic("a group is still a group in other axes") },
+    reduction: basis.unchanged,
+    atoms: @atoms.map(atom => SettledAtom { ..atom, point: @reduction.carry_point(atom.point) }),
+  }
+}
+
 // Returns why the reflection (h k l) must be missing, or none if symmetry allows it.
 export fn Crystal.absence(self, reflection: Reflection) -> Absence? {
   absence.find(reflection, @group.operations)

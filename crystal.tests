@@ -65,3 +65,31 @@ test "a face-centered cube reduces to a rhombohedron, even if it's typed with ro
   expect reduced.lattice_points == 4
   expect reduced.edges.all(row => row.count(entry => entry.abs() == 0.5) == 2)
 }
+
+test "diamond's reduced cell has two atoms, and no absence from centering" {
+  atoms = [Atom { label: "C", position: [0.125, 0.125, 0.125] }]
+  diamond =
+    Crystal.new(cell_of(3.567, 3.567, 3.567), texts(Sample.fd_3m.generators), atoms, Options {})
+  reduced = diamond.reduced()
+  expect reduced.cell() == diamond.reduced_cell().cell
+  expect reduced.operations().size == 48
+  expect reduced.fill()[0].sites.size == 2
+  expect reduced.absences([3, 3, 3]).all(absence => absence.cause != :centering)
+}
+
+test "a screw axis keeps its hand when the axes are reordered" {
+  crystal = grown(cell_of(9.0, 9.0, 5.0), "-y,x,z+1/4").reduced()
+  expect has_shape(crystal.cell(), cell_of(5.0, 9.0, 9.0))
+  expect crystal.operations().has(parse_operation("x+1/4, -z, y"))
+}
+
+test "reducing twice changes nothing" {
+  sample = each(Sample.all)
+  once = grown(sample.cell(), sample.generators).reduced()
+  expect has_shape(once.reduced().cell(), once.cell())
+  expect once.reduced().operations() == once.operations()
+
+  // The same goes for a caller who starts again from the reduced cell.
+  again = Crystal.new(once.cell(), once.operations().map(op => "{op}"), [], Options {})
+  expect again.reduced_cell().given_edges == matrix.identity
+}

@@ -2,6 +2,7 @@
 
 import ./cell { Metric }
 import ./matrix { Matrix, Vector }
+import ./operation { Operation, Point }
 import ./refusal { Refusal }
 
 // New edges, whose lattice contains the old ones.
@@ -13,6 +14,8 @@ pub type Basis {
   pub readonly inverse: Matrix,
 } where matrix.is_small(edges) and matrix.is_small(inverse) and denominator > 0
 
+pub const unchanged = Basis { edges: matrix.identity, denominator: 1, inverse: matrix.identity }
+
 pub fn Basis.new(edges: Matrix, denominator: Int) -> Basis fails Refusal {
   if not matrix.is_small(edges) { fail Refusal.too_skewed }
 
@@ -20,6 +23,18 @@ pub fn Basis.new(edges: Matrix, denominator: Int) -> Basis fails Refusal {
   inverse = matrix.divided(adjugate, matrix.determinant(edges))
   if not matrix.is_small(inverse) { fail Refusal.too_skewed }
   Basis { edges, denominator, inverse }
+}
+
+// Returns the same place in terms of the new edges. The origin stays where it is.
+pub fn Basis.carry_point(self, point: Point) -> Point {
+  operation.wrapped(matrix.row_times(point, @inverse))
+}
+
+// Returns the same operation in terms of the new edges. It has to map their lattice onto itself.
+pub fn Basis.carry_operation(self, op: Operation) -> Operation {
+  images_in_old = matrix.product(@edges, matrix.transposed(op.rotation))
+  images = matrix.divided(matrix.product(images_in_old, @inverse), @denominator)
+  Operation { rotation: matrix.transposed(images), shift: @carry_point(op.shift) }
 }
 
 // Returns the three shortest vectors that span the same lattice as the rows of `start`, shortest

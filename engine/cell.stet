@@ -109,3 +109,15 @@ pub fn Metric.cell_with(self, edges: Matrix, denominator: Int) -> Cell {
     gamma: @angle(a, b),
   }
 }
+
+// Returns the metric of that same cell.
+pub fn Metric.with_edges(self, edges: Matrix, denominator: Int) -> Metric {
+  var products = [[0.0; 3]; 3]
+  for i in 0..3 {
+    for j in 0..3 {
+      products[i][j] = @dot(edges[i], edges[j]) / F64(denominator).powi(2)
+    }
+  }
+
+  Metric { products }
+}

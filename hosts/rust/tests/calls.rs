@@ -67,3 +67,14 @@ fn an_index_out_of_range_is_rejected_and_the_crystal_still_works() {
     assert!(crystal.absences(&[1, -1, 1]).is_err());
     assert!(crystal.absence(&[0, 99_999, 0]).unwrap().is_some());
 }
+
+#[test]
+fn the_reduced_crystal_outlives_the_one_that_it_came_from() {
+    let generators = ["-y,x,z", "z,x,y", "-x,-y,-z", "x,y+1/2,z+1/2"];
+    let salt = grow(boxed(5.64, 5.64, 5.64), &generators, &[[0.0; 3], [0.5; 3]]).unwrap();
+    let reduced = salt.reduced().unwrap();
+    drop(salt);
+    assert_eq!(reduced.operations().unwrap().len(), 48);
+    assert!((reduced.cell().unwrap().alpha - 60.0).abs() < 1e-9);
+    assert!(reduced.fill().unwrap().iter().all(|orbit| orbit.sites.len() == 1));
+}
