@@ -1,0 +1,218 @@
+// Compares the library with plain floating-point crystallography, on generated crystals in odd
+// settings. Nothing here shares the library's arithmetic.
+
+import arrays
+import math { tau }
+import random
+import /crystal { Atom, Crystal }
+import /engine/cell { Cell }
+import /engine/operation { Operation, steps_per_edge }
+import /engine/options { Options }
+import /engine/samples { Sample, Slants, cell_of, closed, slanted_edges }
+
+type Triple = [F64; 3]
+type Rows = [Triple; 3]
+
+fn dot(u: Triple, v: Triple) -> F64 { u[0] * v[0] + u[1] * v[1] + u[2] * v[2] }
+fn norm(v: Triple) -> F64 { dot(v, v).sqrt() }
+fn plus(u: Triple, v: Triple) -> Triple { [u[0] + v[0], u[1] + v[1], u[2] + v[2]] }
+fn minus(u: Triple, v: Triple) -> Triple { [u[0] - v[0], u[1] - v[1], u[2] - v[2]] }
+fn floats(v: [Int; 3]) -> Triple { arrays.map(v, n => F64(n)) }
+
+fn cross(u: Triple, v: Triple) -> Triple {
+  [u[1] * v[2] - u[2] * v[1], u[2] * v[0] - u[0] * v[2], u[0] * v[1] - u[1] * v[0]]
+}
+
+fn volume(edges: Rows) -> F64 { dot(edges[0], cross(edges[1], edges[2])) }
+
+// Returns the vector that has these coordinates along the edges.
+fn along(edges: Rows, x: Triple) -> Triple {
+  arrays.map([0, 1, 2], i => x[0] * edges[0][i] + x[1] * edges[1][i] + x[2] * edges[2][i])
+}
+
+// Returns a vector's coordinates along the edges.
+fn coordinates(edges: Rows, v: Triple) -> Triple {
+  arrays.map([0, 1, 2], i => dot(v, cross(edges[(i + 1) % 3], edges[(i + 2) % 3])) / volume(edges))
+}
+
+fn cartesian_edges(cell: Cell) -> Rows {
+  [cos_a, cos_b, cos_g] = [cell.alpha, cell.beta, cell.gamma].map(angle => angle.to_radians().cos())
+    else panic("there are three")
+  sin_g = cell.gamma.to_radians().sin()
+  y = (cos_a - cos_b * cos_g) / sin_g
+  z = (1.0 - cos_b * cos_b - y * y).sqrt()
+  [
+    [cell.a, 0.0, 0.0],
+    [cell.b * cos_g, cell.b * sin_g, 0.0],
+    [cell.c * cos_b, cell.c * y, cell.c * z],
+  ]
+}
+
+fn shape(edges: Rows) -> Cell {
+  angles = [(1, 2), (0, 2), (0, 1)].map(
+    ((i, j)) => (dot(edges[i], edges[j]) / (norm(edges[i]) * norm(edges[j]))).acos().to_degrees()
+  )
+  cell_of(norm(edges[0]), norm(edges[1]), norm(edges[2]), angles[0], angles[1], angles[2])
+}
+
+fn image(op: Operation, x: Triple) -> Triple {
+  arrays.map(
+    [0, 1, 2],
+    i => dot(floats(op.rotation[i]), x) + F64(op.shift[i]) / F64(steps_per_edge),
+  )
+}
+
+fn is_same_place(x: Triple, y: Triple) -> Bool {
+  minus(x, y).all(d => (d - d.round()).abs() < 1e-7)
+}
+
+// A subgroup of a sample, with its origin moved by twelfths and its edges slanted.
+data Setting { sample: Sample, picks: [u8; 3], origin: [u8; 3], slants: Slants }
+
+fn Setting.edges(self) -> Rows { arrays.map(slanted_edges(@slants), edge => floats(edge)) }
+
+// Takes a position in the sample's own setting to this one.
+fn Setting.carried(self, x: Triple) -> Triple {
+  coordinates(@edges(), minus(x, arrays.map(@origin, n => F64(n) / 12.0)))
+}
+
+fn Setting.restored(self, x: Triple) -> Triple {
+  plus(along(@edges(), x), arrays.map(@origin, n => F64(n) / 12.0))
+}
+
+fn Setting.written(self, op: Operation) -> Text {
+  [shift, x, y, z] = [[0, 0, 0], [1, 0, 0], [0, 1, 0], [0, 0, 1]].map(
+    corner => @carried(image(op, @restored(floats(corner))))
+  ) else panic("there are four")
+  [0, 1, 2]
+    .map(i => {
+      terms = [
+        signed(x[i] - shift[i], "x"),
+        signed(y[i] - shift[i], "y"),
+        signed(z[i] - shift[i], "z"),
+      ]
+      terms.join("") + signed(shift[i] * 24.0, "/24")
+    })
+    .join(",")
+}
+
+fn signed(whole: F64, suffix: Str) -> Text {
+  "{if whole < 0.0 { "-" } else { "+" }}{whole.abs().to_fixed(0)}{suffix}"
+}
+
+fn Setting.grown(self, positions: [Triple], options: Options = Options {}) -> Crystal {
+  all = closed(@sample.generators).operations
+  generators = @picks.map(pick => @written(all[pick % all.size]))
+  cell = shape(arrays.map(@edges(), edge => along(cartesian_edges(@sample.cell()), edge)))
+  Crystal.new(cell, generators, positions.map(position => Atom { label: "X", position }), options)
+}
+
+// Returns the distance in ångströms between two places, trying each nearby cell of the sample's.
+fn Setting.distance(self, x: Triple, y: Triple) -> F64 {
+  edges = cartesian_edges(@sample.cell())
+  near = arrays.map(along(@edges(), minus(x, y)), d => d - d.round())
+  List
+      .filled_by(27, n => norm(along(edges, plus(near, floats([
+        n / 9 - 1,
+        n / 3 % 3 - 1,
+        n % 3 - 1,
+      ])))))
+      .min()
+    else panic("there are 27")
+}
+
+fn distinct_images(crystal: Crystal, x: Triple) -> List<Triple> {
+  var places = List<Triple>()
+  for op in crystal.operations() {
+    if not places.any(place => is_same_place(place, image(op, x))) { places.push(image(op, x)) }
+  }
+
+  places
+}
+
+fn random_positions(seed: u32, count: Size) -> List<Triple> {
+  var rng = random.new(seed)
+  List.filled_by(count, _ => [rng.float(), rng.float(), rng.float()])
+}
+
+test "an atom that's typed with rounding has the sites of the exact one" (
+  setting: Setting,
+  grid: [u8; 3],
+  seed: u32,
+) {
+  // Eighths in a cubic or tetragonal cell, and sixths in a hexagonal one, are mostly special
+  // positions.
+  parts = if setting.sample.cell().gamma == 120.0 { 6.0 } else { 8.0 }
+  exact = arrays.map(grid, n => F64(n) / parts)
+  error = arrays.map(random_positions(seed, 1)[0], x => (x - 0.5) / 1000.0)
+  crystal = setting.grown([setting.carried(plus(exact, error))])
+  expected = distinct_images(crystal, setting.carried(exact))
+  sites = crystal.fill()[0].sites
+  expect sites.size == expected.size
+  expect expected.all(
+    place => sites.count(site => setting.distance(site.position, place) < 0.02) == 1
+  )
+}
+
+test "any atom's sites are its images, each once and well apart" (setting: Setting, seed: u32) {
+  positions = random_positions(seed, 10)
+  crystal = setting.grown(positions)
+  for at, orbit in crystal.fill() {
+    first = orbit.sites[0].position
+    expect orbit.moved.is_near(setting.distance(first, positions[at]), 1e-5)
+    expect orbit.moved < 0.6
+    expect orbit.sites.size == distinct_images(crystal, first).size
+    expect orbit.sites.all(site => is_same_place(site.position, image(site.operation, first)))
+    expect orbit.sites.all(site => site.position.all(x => 0.0 <= x < 1.0))
+    expect orbit.sites[1..].all(site => setting.distance(site.position, first) > 0.3)
+  }
+}
+
+fn amplitude(reflection: [Int; 3], positions: [Triple]) -> F64 {
+  phases = positions.map(position => tau * dot(floats(reflection), position))
+  phases.sum(phase => phase.cos()).hypot(phases.sum(phase => phase.sin()))
+}
+
+test "a reflection is listed exactly when the filled cell's waves cancel" (
+  setting: Setting,
+  seed: u32,
+) {
+  crystal = setting.grown(random_positions(seed, 3), Options { merge_distance: 0.0 })
+  orbits = crystal.fill().map(orbit => orbit.sites.map(site => site.position))
+  listed = crystal.absences([3, 3, 3]).map(absence => floats(absence.reflection))
+  for n in 0..343 {
+    reflection = [n / 49 - 3, n / 7 % 7 - 3, n % 7 - 3]
+    expect listed.has(floats(reflection))
+      == orbits.all(orbit => amplitude(reflection, orbit) < 1e-8)
+  }
+}
+
+test "the reduced cell holds the same crystal" (setting: Setting, seed: u32) {
+  crystal = setting.grown(random_positions(seed, 2) + [setting.carried([0.0, 0.0, 0.0])])
+  (found, reduced) = (crystal.reduced_cell(), crystal.reduced())
+
+  // Its edges are right-handed lattice vectors that have the shape it reports.
+  centering = crystal.operations().filter(op => op.rotation == [[1, 0, 0], [0, 1, 0], [0, 0, 1]])
+  expect found.lattice_points == centering.size
+  expect volume(found.edges).is_near(1.0 / F64(centering.size), 1e-9)
+  expect found.edges.all(edge => centering.any(op => is_same_place(image(op, [0.0; 3]), edge)))
+  edges = arrays.map(found.edges, edge => along(cartesian_edges(crystal.cell()), edge))
+  expect samples.has_shape(shape(edges), reduced.cell(), 1e-4)
+
+  // Each of its atoms stands for one at every lattice point, and no atom is left over.
+  for at, orbit in reduced.fill() {
+    given = crystal.fill()[at].sites.map(site => coordinates(found.edges, site.position))
+    expect given.size == orbit.sites.size * centering.size
+    expect orbit.sites.all(
+      site => given.count(x => is_same_place(x, site.position)) == centering.size
+    )
+  }
+
+  // Its absences are the same reflections under their new indices, apart from those of centering.
+  expect reduced.operations().size * centering.size == crystal.operations().size
+  for n in 0..125 {
+    reflection = [n / 25 - 2, n / 5 % 5 - 2, n % 5 - 2]
+    given = arrays.map(found.given_edges, edge => [0, 1, 2].sum(i => edge[i] * reflection[i]))
+    expect reduced.absence(reflection)?.cause == crystal.absence(given)?.cause
+  }
+}
