@@ -152,18 +152,37 @@ export fn Crystal.reduced(self) -> Crystal {
 
 // Returns why the reflection (h k l) must be missing, or none if symmetry allows it.
 export fn Crystal.absence(self, reflection: Reflection) -> Absence? {
+  claim (result is not none) == absence.is_forced(reflection, @operations())
+  claim if result is some(found) {
+    found.reflection == reflection and found.is_justified(@operations())
+  }
+
   absence.find(reflection, @group.operations)
 }
 
 // Returns every systematic absence whose h, k and l are within plus or minus these limits, in order
 // of h, then k, then l.
 export fn Crystal.absences(self, limits: IndexLimits) -> List<Absence> {
+  claim every found in result {
+    found.is_justified(@operations()) and absence.is_within(found.reflection, limits)
+  }
+
+  claim every hkl: Reflection {
+    if absence.is_within(hkl, limits) and absence.is_forced(hkl, @operations()) {
+      any found in result { found.reflection == hkl }
+    }
+  }
+
   absence.list(limits, @group.operations, _ => true)
 }
 
 // Returns every systematic absence whose planes are at least `min_spacing` ångströms apart, in
 // order of h, then k, then l. The work grows as the cell's volume divided by `min_spacing` cubed.
 export fn Crystal.absences_to_resolution(self, min_spacing: F64) -> List<Absence> fails Refusal {
+  claim if succeeds {
+    every found in result { found.is_justified(@operations()) }
+  }
+
   if not min_spacing > 0.0 { fail Refusal.bad_resolution(min_spacing) }
 
   // Rounding mustn't decide whether a reflection that's exactly at the limit is listed.

@@ -43,11 +43,39 @@ fn phase(reflection: Reflection, point: operation.Point) -> Int {
 }
 
 fn forces(op: Operation, reflection: Reflection) -> Bool {
+  claim result == is_forced_by(op, reflection)
+
   matrix.row_times(reflection, op.rotation) == reflection and phase(reflection, op.shift) != 0
+}
+
+// The rule for an absence, as a textbook has it: hR = h, and h·t isn't a whole number.
+pub spec fn is_forced_by(op: Operation, hkl: Reflection) -> Bool {
+  (r, t) = (op.rotation, op.shift)
+  (every j in 0..3 {
+    hkl[0] * r[0][j] + hkl[1] * r[1][j] + hkl[2] * r[2][j] == hkl[j]
+  }) and (hkl[0] * t[0] + hkl[1] * t[1] + hkl[2] * t[2]) % steps_per_edge != 0
+}
+
+pub spec fn is_forced(hkl: Reflection, operations: [Operation]) -> Bool {
+  any op in operations { is_forced_by(op, hkl) }
+}
+
+// Whether an absence names one of these operations, and that one does force it.
+pub spec fn Absence.is_justified(self, operations: [Operation]) -> Bool {
+  operations.has(@operation) and is_forced_by(@operation, @reflection)
+}
+
+pub spec fn is_within(hkl: Reflection, limits: IndexLimits) -> Bool {
+  hkl[0].abs() <= limits[0] and hkl[1].abs() <= limits[1] and hkl[2].abs() <= limits[2]
 }
 
 // Returns why a reflection is absent, or none if symmetry allows it.
 pub fn find(reflection: Reflection, operations: [Operation]) -> Absence? {
+  claim (result is not none) == is_forced(reflection, operations)
+  claim if result is some(found) {
+    found.reflection == reflection and found.is_justified(operations)
+  }
+
   // Centering comes first. A plain rotation or mirror that's combined with it can force the same
   // absence, and would then be called a screw axis or a glide plane that isn't there.
   if operations.first_where(op => op.is_translation() and forces(op, reflection)) is some(op) {
@@ -66,10 +94,26 @@ pub fn list(
   operations: [Operation],
   is_wanted: pure fn(Reflection) -> Bool,
 ) -> List<Absence> {
+  claim every each in result {
+    each.is_justified(operations) and is_within(each.reflection, limits)
+  }
+
+  claim every hkl: Reflection {
+    if is_within(hkl, limits) and is_wanted(hkl) and is_forced(hkl, operations) {
+      any each in result { each.reflection == hkl }
+    }
+  }
+
   var found = List<Absence>()
   for h in -limits[0]..limits[0] + 1 {
+    invariant lists_before(found, h, -limits[1], -limits[2], limits, operations, is_wanted)
+
     for k in -limits[1]..limits[1] + 1 {
+      invariant lists_before(found, h, k, -limits[2], limits, operations, is_wanted)
+
       for l in -limits[2]..limits[2] + 1 {
+        invariant lists_before(found, h, k, l, limits, operations, is_wanted)
+
         if is_wanted([h, k, l]) and find([h, k, l], operations) is some(absence) {
           found.push(absence)
         }
@@ -78,4 +122,38 @@ pub fn list(
   }
 
   found
+}
+
+// Whether the list has every wanted absence that comes before (h k l).
+spec fn lists_before(
+  found: [Absence],
+  h: Int,
+  k: Int,
+  l: Int,
+  limits: IndexLimits,
+  operations: [Operation],
+  is_wanted: pure fn(Reflection) -> Bool,
+) -> Bool {
+  every hkl: Reflection {
+    is_earlier = hkl[0] < h or (hkl[0] == h and (hkl[1] < k or (hkl[1] == k and hkl[2] < l)))
+    if is_earlier and is_within(hkl, limits) and is_wanted(hkl) and is_forced(hkl, operations) {
+      any each in found { each.reflection == hkl }
+    }
+  }
+}
+
+// Why the rule is right. Wherever an atom is, the operation's copy of it scatters with one and the
+// same change of phase, and that change isn't a whole wave. So no structure can give the
+// reflection.
+pub proof fn every_copy_is_out_of_phase(op: Operation, hkl: Reflection, atom: operation.Point) {
+  require is_forced_by(op, hkl)
+
+  claim phase(hkl, op.apply(atom)) == (phase(hkl, atom) + phase(hkl, op.shift)) % steps_per_edge
+  claim phase(hkl, op.apply(atom)) != phase(hkl, atom)
+
+  unwrapped = matrix.add(matrix.times_column(op.rotation, atom), op.shift)
+  operation.wrapping_keeps_phase(hkl, unwrapped)
+  matrix.dot_associates(hkl, op.rotation, atom)
+  prove matrix.row_times(hkl, op.rotation) == hkl
+  prove matrix.dot(hkl, unwrapped) == matrix.dot(hkl, atom) + matrix.dot(hkl, op.shift)
 }
