@@ -62,8 +62,16 @@ pub data ReducedCell {
 // generator like any other, such as `x+1/2, y+1/2, z`.
 export fn Crystal.new(cell: Cell, generators: [Text], atoms: [Atom], options: Options) -> Crystal
     fails Refusal {
+  claim if succeeds {
+    every generator in parse_all(generators) { result.operations().has(generator) }
+  }
+
+  claim if succeeds {
+    group.is_generated(result.operations(), parse_all(generators))
+  }
+
   given_metric = Metric.of(cell)
-  symmetry = group.close(generators.map(text => parse_operation(text)), options.max_lattice_points)
+  symmetry = group.close(parse_all(generators), options.max_lattice_points)
   short_edges = basis.shortened(matrix.identity, given_metric)
 
   // Each generator can be within the tolerance while a product isn't, so all are tested.
@@ -83,6 +91,10 @@ export fn Crystal.new(cell: Cell, generators: [Text], atoms: [Atom], options: Op
   ruler = Ruler { metric, short_edges: Basis.new(basis.shortened(short_edges, metric), 1) }
   settled = settle_all(atoms, symmetry, ruler, options.merge_distance)
   Crystal { cell, metric, group: symmetry, reduction, atoms: settled }
+}
+
+fn parse_all(texts: [Text]) -> List<Operation> fails Refusal {
+  texts.map(text => parse_operation(text))
 }
 
 fn settle_all(

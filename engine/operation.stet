@@ -40,13 +40,39 @@ Operation is Shown {
 
 pub const identity = Operation { rotation: matrix.identity, shift: [0, 0, 0] }
 
+// Whether the operation takes one point to the other, give or take whole edges.
+pub spec fn Operation.takes(self, from: Point, to: Point) -> Bool {
+  opaque
+
+  every i in 0..3 {
+    r = @rotation[i]
+    (r[0] * from[0] + r[1] * from[1] + r[2] * from[2] + @shift[i] - to[i]) % steps_per_edge == 0
+  }
+}
+
+// Whether this operation is (R₂R₁, R₂t₁ + t₂), which does `first` and then `second`.
+pub spec fn Operation.is_product(self, first: Operation, second: Operation) -> Bool {
+  opaque
+
+  (a, b) = (second.rotation, first.rotation)
+  second.takes(first.shift, @shift) and every i in 0..3 {
+    every j in 0..3 {
+      @rotation[i][j] == a[i][0] * b[0][j] + a[i][1] * b[1][j] + a[i][2] * b[2][j]
+    }
+  }
+}
+
 pub fn Operation.apply(self, point: Point) -> Point {
+  claim @takes(point, result)
+
   wrapped(matrix.add(matrix.times_column(@rotation, point), @shift))
 }
 
 // Returns the operation that does `first` and then this one, or none if its coefficients would be
 // too large.
 pub fn Operation.after(self, first: Operation) -> Operation? {
+  claim if result is some(product) { product.is_product(first, self) }
+
   rotation = matrix.product(@rotation, first.rotation)
   if matrix.is_small(rotation) { Operation { rotation, shift: @apply(first.shift) } } else { none }
 }
@@ -91,4 +117,41 @@ pub proof fn wrapping_keeps_phase(row: Vector, v: Vector) {
       + row[2] * w[2]
       - (row[0] * v[0] + row[1] * v[1] + row[2] * v[2])
     == -steps_per_edge * (row[0] * q[0] + row[1] * q[1] + row[2] * q[2])
+}
+
+// An operation takes a point to just one place.
+pub proof fn image_is_unique(op: Operation, from: Point, to: Point, other: Point) {
+  require op.takes(from, to), op.takes(from, other)
+
+  claim to == other
+}
+
+// A product moves a point as its two operations do, one after the other.
+pub proof fn product_takes(
+  first: Operation,
+  second: Operation,
+  both: Operation,
+  from: Point,
+  middle: Point,
+  to: Point,
+) {
+  require both.is_product(first, second), first.takes(from, middle), second.takes(middle, to)
+
+  claim both.takes(from, to)
+}
+
+// Doing a, b and c in turn gives one operation, whichever two are multiplied first.
+pub proof fn products_associate(
+  a: Operation,
+  b: Operation,
+  c: Operation,
+  ab: Operation,
+  bc: Operation,
+  abc: Operation,
+) {
+  require ab.is_product(a, b), bc.is_product(b, c), abc.is_product(ab, c)
+
+  claim abc.is_product(a, bc)
+
+  product_takes(b, c, bc, a.shift, ab.shift, abc.shift)
 }
