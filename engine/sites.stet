@@ -51,6 +51,12 @@ pub fn Ruler.distance(self, from: Point, to: Point) -> F64 {
 // Returns the place for an atom, where each of its images is either the atom itself or further away
 // than `merge_distance`. That's none if the operations which nearly fix it have no point in common.
 pub fn settle(typed: Point, symmetry: Group, ruler: Ruler, merge_distance: F64) -> Point? {
+  claim if result is some(place) {
+    every op in symmetry.operations {
+      op.apply(place) == place or not ruler.distance(place, op.apply(place)) <= merge_distance
+    }
+  }
+
   var point = typed
 
   // Moving onto a mirror can bring an axis within reach. Each pass at least doubles the number of
@@ -84,8 +90,26 @@ fn center_of_images(typed: Point, operations: [Operation], ruler: Ruler) -> Poin
 pub data Image { point: Point, operation: Operation }
 
 pub fn images_of(point: Point, operations: [Operation]) -> List<Image> {
+  claim has_no_repeats(result)
+  claim every image in result {
+    operations.has(image.operation) and image.operation.takes(point, image.point)
+  }
+
+  claim every op in operations { has_image(result, op, point) }
+
   var images = List<Image>(), seen = Set<Point>()
-  for op in operations {
+  for at, op in operations {
+    invariant has_no_repeats(images)
+    invariant every place: Point {
+      seen.has(place) == any each in images { each.point == place }
+    }
+
+    invariant every each in images {
+      operations.has(each.operation) and each.operation.takes(point, each.point)
+    }
+
+    invariant every i in 0..at { has_image(images, operations[i], point) }
+
     image = op.apply(point)
     if seen.has(image) { continue }
     seen.add(image)
@@ -93,4 +117,27 @@ pub fn images_of(point: Point, operations: [Operation]) -> List<Image> {
   }
 
   images
+}
+
+spec fn has_no_repeats(images: [Image]) -> Bool {
+  every j in 0..images.size {
+    every i in 0..j { images[i].point != images[j].point }
+  }
+}
+
+spec fn has_image(images: [Image], op: Operation, point: Point) -> Bool {
+  any image in images { op.takes(point, image.point) }
+}
+
+// The filled cell has the group's symmetry: no operation takes any copy to an empty place.
+pub proof fn copies_are_symmetric(point: Point, symmetry: Group, image: Image, op: Operation) {
+  require images_of(point, symmetry.operations).has(image), symmetry.operations.has(op)
+
+  claim has_image(images_of(point, symmetry.operations), op, image.point)
+
+  both = symmetry.operations.first_where(each => each.is_product(image.operation, op)) else return
+  found = images_of(point, symmetry.operations).first_where(each => both.takes(point, each.point))
+    else return
+  operation.product_takes(image.operation, op, both, point, image.point, op.apply(image.point))
+  operation.image_is_unique(both, point, found.point, op.apply(image.point))
 }
