@@ -1,19 +1,27 @@
 //! Calls the built library as a viewer would.
-use stet_crystal::{stet, Atom, Cause, Cell, Crystal, Distortion, Options, Refusal, STEPS_PER_EDGE};
+use stet_crystal::{
+    stet, Atom, Cause, Cell, Crystal, Distortion, Options, Refusal, STEPS_PER_EDGE,
+};
 
 fn boxed(a: f64, b: f64, c: f64) -> Cell {
     Cell { a, b, c, alpha: 90.0, beta: 90.0, gamma: 90.0 }
 }
 
-fn grow(cell: Cell, generators: &[&str], positions: &[[f64; 3]]) -> Result<Crystal, stet::Error<Refusal>> {
+fn grow(
+    cell: Cell,
+    generators: &[&str],
+    positions: &[[f64; 3]],
+) -> Result<Crystal, stet::Error<Refusal>> {
     let generators: Vec<String> = generators.iter().map(|text| text.to_string()).collect();
-    let atoms: Vec<Atom> = positions.iter().map(|&position| Atom { label: "X".into(), position }).collect();
+    let atoms: Vec<Atom> =
+        positions.iter().map(|&position| Atom { label: "X".into(), position }).collect();
     Crystal::new(&cell, &generators, &atoms, &Options::default())
 }
 
 #[test]
 fn an_operation_arrives_as_numbers_and_as_text() {
-    let operations = grow(boxed(5.0, 6.0, 7.0), &["-X,1/2+Y,-Z"], &[]).unwrap().operations().unwrap();
+    let operations =
+        grow(boxed(5.0, 6.0, 7.0), &["-X,1/2+Y,-Z"], &[]).unwrap().operations().unwrap();
     assert_eq!(operations.len(), 2);
     assert_eq!(operations[1].rotation, [[-1, 0, 0], [0, 1, 0], [0, 0, -1]]);
     assert_eq!(operations[1].shift, [0, STEPS_PER_EDGE / 2, 0]);

@@ -1,0 +1,59 @@
+//! Runs the largest jobs that a viewer is likely to have. Add `-- --nocapture` to see their times.
+use std::time::Instant;
+use stet_crystal::{Atom, Cell, Crystal, Options};
+
+const CUBIC: [&str; 3] = ["-y,x,z", "z,x,y", "-x,-y,-z"];
+
+fn timed<T>(what: &str, job: impl FnOnce() -> T) -> T {
+    let start = Instant::now();
+    let result = job();
+    println!("{what}: {:.0?}", start.elapsed());
+    result
+}
+
+fn scattered(n: usize) -> [f64; 3] {
+    [2.0, 3.0, 5.0].map(|square: f64| (n as f64 * square.sqrt()).fract())
+}
+
+/// The distance to the nearest mirror of Fm-3m, as a share of the edge. Every special position is on one.
+fn distance_to_mirror([x, y, z]: [f64; 3]) -> f64 {
+    let to_half = |t: f64| (t - (2.0 * t).round() / 2.0).abs();
+    let diagonal = [x + y, x - y, x + z, x - z, y + z, y - z].map(|t| to_half(t) / 2f64.sqrt());
+    [x, y, z].map(to_half).into_iter().chain(diagonal).fold(f64::INFINITY, f64::min)
+}
+
+fn cube(edge: f64, centering: &str, atom_count: usize) -> Crystal {
+    let cell = Cell { a: edge, b: edge, c: edge, alpha: 90.0, beta: 90.0, gamma: 90.0 };
+    let generators: Vec<String> = CUBIC.into_iter().chain([centering]).map(String::from).collect();
+    let atoms: Vec<Atom> =
+        (0..atom_count).map(|n| Atom { label: format!("C{n}"), position: scattered(n) }).collect();
+    Crystal::new(&cell, &generators, &atoms, &Options::default()).unwrap()
+}
+
+#[test]
+fn ten_thousand_atoms_under_192_operations() {
+    let crystal = timed("settling 10,000 atoms", || cube(300.0, "x,y+1/2,z+1/2", 10_000));
+    let orbits = timed("filling their cell", || crystal.fill().unwrap());
+    assert_eq!(orbits.len(), 10_000);
+    for (n, orbit) in orbits.iter().enumerate() {
+        assert_eq!(192 % orbit.sites.len(), 0);
+        assert_eq!(orbit.sites.len() == 192, 300.0 * distance_to_mirror(scattered(n)) > 0.15);
+    }
+}
+
+#[test]
+fn the_largest_supercell_that_the_defaults_allow() {
+    let crystal = timed("closing 24,576 operations", || cube(80.0, "x+1/8,y,z", 10));
+    assert_eq!(crystal.operations().unwrap().len(), 48 * 512);
+    let reduced = timed("reducing them", || crystal.reduced().unwrap());
+    assert!((reduced.cell().unwrap().a - 10.0).abs() < 1e-9);
+    let absences = timed("listing their absences", || crystal.absences(&[24; 3]).unwrap());
+    assert_eq!(absences.len(), 49usize.pow(3) - 7usize.pow(3));
+}
+
+#[test]
+fn a_million_reflections() {
+    let crystal = cube(100.0, "x+1/2,y+1/2,z+1/2", 0);
+    let absences = timed("a million reflections", || crystal.absences(&[50; 3]).unwrap());
+    assert_eq!(absences.len(), (101usize.pow(3) + 1) / 2 - 1);
+}
