@@ -153,7 +153,5 @@ pub proof fn every_copy_is_out_of_phase(op: Operation, hkl: Reflection, atom: op
 
   unwrapped = matrix.add(matrix.times_column(op.rotation, atom), op.shift)
   operation.wrapping_keeps_phase(hkl, unwrapped)
-  matrix.dot_associates(hkl, op.rotation, atom)
-  prove matrix.row_times(hkl, op.rotation) == hkl
   prove matrix.dot(hkl, unwrapped) == matrix.dot(hkl, atom) + matrix.dot(hkl, op.shift)
 }

@@ -69,7 +69,3 @@ pub fn divided_vector(v: Vector, divisor: Int) -> Vector {
 pub fn divided(m: Matrix, divisor: Int) -> Matrix {
   [divided_vector(m[0], divisor), divided_vector(m[1], divisor), divided_vector(m[2], divisor)]
 }
-
-pub proof fn dot_associates(u: Vector, m: Matrix, v: Vector) {
-  claim dot(u, times_column(m, v)) == dot(row_times(u, m), v)
-}

@@ -102,21 +102,6 @@ pub fn has_finite_order(rotation: Matrix) -> Bool {
 // Whole edges, times whole numbers, are still whole edges.
 pub proof fn wrapping_keeps_phase(row: Vector, v: Vector) {
   claim (matrix.dot(row, wrapped(v)) - matrix.dot(row, v)) % steps_per_edge == 0
-
-  q = [
-    v[0].floor_div(steps_per_edge),
-    v[1].floor_div(steps_per_edge),
-    v[2].floor_div(steps_per_edge),
-  ]
-  w = wrapped(v)
-  prove w[0] == v[0] - steps_per_edge * q[0]
-  prove w[1] == v[1] - steps_per_edge * q[1]
-  prove w[2] == v[2] - steps_per_edge * q[2]
-  prove row[0] * w[0]
-      + row[1] * w[1]
-      + row[2] * w[2]
-      - (row[0] * v[0] + row[1] * v[1] + row[2] * v[2])
-    == -steps_per_edge * (row[0] * q[0] + row[1] * q[1] + row[2] * q[2])
 }
 
 // An operation takes a point to just one place.

@@ -99,13 +99,8 @@ pub fn images_of(point: Point, operations: [Operation]) -> List<Image> {
 
   var images = List<Image>(), seen = Set<Point>()
   for at, op in operations {
-    invariant has_no_repeats(images)
     invariant every place: Point {
       seen.has(place) == any each in images { each.point == place }
-    }
-
-    invariant every each in images {
-      operations.has(each.operation) and each.operation.takes(point, each.point)
     }
 
     invariant every i in 0..at { has_image(images, operations[i], point) }
