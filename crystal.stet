@@ -1,7 +1,6 @@
 // Grows a few symmetry operations and atoms into a full unit cell, and explains which diffraction
 // reflections must be missing.
 
-import arrays
 import ./engine/absence { Absence, IndexLimits, Reflection }
 import ./engine/basis { Basis }
 import ./engine/cell { Cell, Metric }
@@ -142,7 +141,7 @@ export fn Crystal.reduced_cell(self) -> ReducedCell {
   denominator = @reduction.denominator
   ReducedCell {
     cell: @metric.cell_with(@reduction.edges, denominator),
-    edges: arrays.map(@reduction.edges, edge => arrays.map(edge, n => F64(n) / F64(denominator))),
+    edges: matrix.map(@reduction.edges, edge => matrix.map(edge, n => F64(n) / F64(denominator))),
     given_edges: @reduction.inverse,
     lattice_points: denominator,
   }

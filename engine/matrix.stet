@@ -21,6 +21,9 @@ pub fn is_small(m: Matrix) -> Bool {
   is_small_vector(m[0]) and is_small_vector(m[1]) and is_small_vector(m[2])
 }
 
+// Applies `f` to each of three coordinates or rows.
+pub fn map<A, B>(items: [A; 3], f: fn(A) -> B) -> [B; 3] { [f(items[0]), f(items[1]), f(items[2])] }
+
 pub fn add(u: Vector, v: Vector) -> Vector { [u[0] + v[0], u[1] + v[1], u[2] + v[2]] }
 
 pub fn scaled(v: Vector, factor: Int) -> Vector { [v[0] * factor, v[1] * factor, v[2] * factor] }

@@ -4,7 +4,6 @@
 // The tolerance is used once, to settle where the atom is. Its copies are then compared exactly, so
 // there's no chain of near misses whose result depends on the order of the operations.
 
-import arrays
 import ./basis { Basis }
 import ./cell { Metric }
 import ./group { Group }
@@ -23,7 +22,7 @@ pub fn point_at(position: [F64; 3]) -> Point? {
 }
 
 pub fn position_of(point: Point) -> [F64; 3] {
-  arrays.map(point, steps => F64(steps) / F64(steps_per_edge))
+  matrix.map(point, steps => F64(steps) / F64(steps_per_edge))
 }
 
 // Measures between points, across the cell's faces where that's shorter.
@@ -38,7 +37,7 @@ fn Ruler.offset(self, from: Point, to: Point) -> Vector {
   direct = matrix.add(to, matrix.scaled(from, -1))
   along_short_edges = matrix.row_times(direct, @short_edges.inverse)
   half = steps_per_edge / 2
-  nearest = arrays.map(along_short_edges, steps => (steps + half).floor_mod(steps_per_edge) - half)
+  nearest = matrix.map(along_short_edges, steps => (steps + half).floor_mod(steps_per_edge) - half)
   matrix.row_times(nearest, @short_edges.edges)
 }
 

@@ -1,7 +1,6 @@
 // Compares the library with plain floating-point crystallography, on generated crystals in odd
 // settings. Nothing here shares the library's arithmetic.
 
-import arrays
 import math { tau }
 import random
 import /crystal { Atom, Crystal }
@@ -13,11 +12,12 @@ import /engine/samples { Sample, Slants, cell_of, closed, slanted_edges }
 type Triple = [F64; 3]
 type Rows = [Triple; 3]
 
+fn map3<A, B>(items: [A; 3], f: fn(A) -> B) -> [B; 3] { [f(items[0]), f(items[1]), f(items[2])] }
 fn dot(u: Triple, v: Triple) -> F64 { u[0] * v[0] + u[1] * v[1] + u[2] * v[2] }
 fn norm(v: Triple) -> F64 { dot(v, v).sqrt() }
 fn plus(u: Triple, v: Triple) -> Triple { [u[0] + v[0], u[1] + v[1], u[2] + v[2]] }
 fn minus(u: Triple, v: Triple) -> Triple { [u[0] - v[0], u[1] - v[1], u[2] - v[2]] }
-fn floats(v: [Int; 3]) -> Triple { arrays.map(v, n => F64(n)) }
+fn floats(v: [Int; 3]) -> Triple { map3(v, n => F64(n)) }
 
 fn cross(u: Triple, v: Triple) -> Triple {
   [u[1] * v[2] - u[2] * v[1], u[2] * v[0] - u[0] * v[2], u[0] * v[1] - u[1] * v[0]]
@@ -27,12 +27,12 @@ fn volume(edges: Rows) -> F64 { dot(edges[0], cross(edges[1], edges[2])) }
 
 // Returns the vector that has these coordinates along the edges.
 fn along(edges: Rows, x: Triple) -> Triple {
-  arrays.map([0, 1, 2], i => x[0] * edges[0][i] + x[1] * edges[1][i] + x[2] * edges[2][i])
+  map3([0, 1, 2], i => x[0] * edges[0][i] + x[1] * edges[1][i] + x[2] * edges[2][i])
 }
 
 // Returns a vector's coordinates along the edges.
 fn coordinates(edges: Rows, v: Triple) -> Triple {
-  arrays.map([0, 1, 2], i => dot(v, cross(edges[(i + 1) % 3], edges[(i + 2) % 3])) / volume(edges))
+  map3([0, 1, 2], i => dot(v, cross(edges[(i + 1) % 3], edges[(i + 2) % 3])) / volume(edges))
 }
 
 fn cartesian_edges(cell: Cell) -> Rows {
@@ -56,10 +56,7 @@ fn shape(edges: Rows) -> Cell {
 }
 
 fn image(op: Operation, x: Triple) -> Triple {
-  arrays.map(
-    [0, 1, 2],
-    i => dot(floats(op.rotation[i]), x) + F64(op.shift[i]) / F64(steps_per_edge),
-  )
+  map3([0, 1, 2], i => dot(floats(op.rotation[i]), x) + F64(op.shift[i]) / F64(steps_per_edge))
 }
 
 fn is_same_place(x: Triple, y: Triple) -> Bool {
@@ -69,15 +66,15 @@ fn is_same_place(x: Triple, y: Triple) -> Bool {
 // A subgroup of a sample, with its origin moved by twelfths and its edges slanted.
 data Setting { sample: Sample, picks: [u8; 3], origin: [u8; 3], slants: Slants }
 
-fn Setting.edges(self) -> Rows { arrays.map(slanted_edges(@slants), edge => floats(edge)) }
+fn Setting.edges(self) -> Rows { map3(slanted_edges(@slants), edge => floats(edge)) }
 
 // Takes a position in the sample's own setting to this one.
 fn Setting.carried(self, x: Triple) -> Triple {
-  coordinates(@edges(), minus(x, arrays.map(@origin, n => F64(n) / 12.0)))
+  coordinates(@edges(), minus(x, map3(@origin, n => F64(n) / 12.0)))
 }
 
 fn Setting.restored(self, x: Triple) -> Triple {
-  plus(along(@edges(), x), arrays.map(@origin, n => F64(n) / 12.0))
+  plus(along(@edges(), x), map3(@origin, n => F64(n) / 12.0))
 }
 
 fn Setting.written(self, op: Operation) -> Text {
@@ -103,14 +100,14 @@ fn signed(whole: F64, suffix: Str) -> Text {
 fn Setting.grown(self, positions: [Triple], options: Options = Options {}) -> Crystal {
   all = closed(@sample.generators).operations
   generators = @picks.map(pick => @written(all[pick % all.size]))
-  cell = shape(arrays.map(@edges(), edge => along(cartesian_edges(@sample.cell()), edge)))
+  cell = shape(map3(@edges(), edge => along(cartesian_edges(@sample.cell()), edge)))
   Crystal.new(cell, generators, positions.map(position => Atom { label: "X", position }), options)
 }
 
 // Returns the distance in ångströms between two places, trying each nearby cell of the sample's.
 fn Setting.distance(self, x: Triple, y: Triple) -> F64 {
   edges = cartesian_edges(@sample.cell())
-  near = arrays.map(along(@edges(), minus(x, y)), d => d - d.round())
+  near = map3(along(@edges(), minus(x, y)), d => d - d.round())
   List
       .filled_by(27, n => norm(along(edges, plus(near, floats([
         n / 9 - 1,
@@ -143,8 +140,8 @@ test "an atom that's typed with rounding has the sites of the exact one" (
   // Eighths in a cubic or tetragonal cell, and sixths in a hexagonal one, are mostly special
   // positions.
   parts = if setting.sample.cell().gamma == 120.0 { 6.0 } else { 8.0 }
-  exact = arrays.map(grid, n => F64(n) / parts)
-  error = arrays.map(random_positions(seed, 1)[0], x => (x - 0.5) / 1000.0)
+  exact = map3(grid, n => F64(n) / parts)
+  error = map3(random_positions(seed, 1)[0], x => (x - 0.5) / 1000.0)
   crystal = setting.grown([setting.carried(plus(exact, error))])
   expected = distinct_images(crystal, setting.carried(exact))
   sites = crystal.fill()[0].sites
@@ -196,7 +193,7 @@ test "the reduced cell holds the same crystal" (setting: Setting, seed: u32) {
   expect found.lattice_points == centering.size
   expect volume(found.edges).is_near(1.0 / F64(centering.size), 1e-9)
   expect found.edges.all(edge => centering.any(op => is_same_place(image(op, [0.0; 3]), edge)))
-  edges = arrays.map(found.edges, edge => along(cartesian_edges(crystal.cell()), edge))
+  edges = map3(found.edges, edge => along(cartesian_edges(crystal.cell()), edge))
   expect samples.has_shape(shape(edges), reduced.cell(), 1e-4)
 
   // Each of its atoms stands for one at every lattice point, and no atom is left over.
@@ -212,7 +209,7 @@ test "the reduced cell holds the same crystal" (setting: Setting, seed: u32) {
   expect reduced.operations().size * centering.size == crystal.operations().size
   for n in 0..125 {
     reflection = [n / 25 - 2, n / 5 % 5 - 2, n % 5 - 2]
-    given = arrays.map(found.given_edges, edge => [0, 1, 2].sum(i => edge[i] * reflection[i]))
+    given = map3(found.given_edges, edge => [0, 1, 2].sum(i => edge[i] * reflection[i]))
     expect reduced.absence(reflection)?.cause == crystal.absence(given)?.cause
   }
 }
