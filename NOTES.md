@@ -11,3 +11,17 @@
 4. A reflection is called absent only when the symmetry forces it, and the operation that I'm shown is one that does.
 5. No reflection that the symmetry forces to be absent is left off the list.
 6. The reduced cell holds the same crystal: the same lattice, the same atoms, the same symmetry and the same hand.
+
+## Other rules
+- An operation may have capitals, spaces, a true minus sign, its terms in any order, and whole coefficients such as `2x` or `2*x`.
+- Shifts are exact. A fraction's denominator has to divide 9,009,000,000, as every number up to 16 does, and 24, 48 and a million. Any other, such as 1/17, is refused and not rounded.
+- A decimal shift of two or more places that is a third, a sixth or a twelfth, rounded or cut short, means that fraction: 0.33, 0.667, 0.0833. Any other means exactly what it says, and is refused past six places.
+- Coefficients and Miller indices go up to 100,000, and edges run from 0.000001 to 1,000,000 Å, so that nothing overflows. A cell whose volume is under a millionth of a·b·c counts as flat.
+- Every operation of the group has to fit the cell, and not just the generators. Fit is judged on the cell's shortest edges, so a refusal may name a vector such as `a+c`.
+- Distances, spacings and the reduced cell use the cell with its small misfit averaged out. `cell()` returns it as it was given.
+- A lattice that repeats in less than three times `merge_distance` (0.9 Å by default) is refused, since that usually means a mistyped shift.
+- An atom whose copies are within `merge_distance` moves to their center, again if that brings more within reach. So near a point where several mirrors meet, it can move further than `merge_distance`. If the operations that make those copies share no point, the atom is refused.
+- Coordinates of up to six decimal places are kept exactly, and others to about 10⁻¹⁰. Any finite coordinate is brought into the cell.
+- The reduced cell keeps the origin and the hand. Its lattice comes from the cell and the centering operations, and not from any extra repeat that the atoms happen to have. Dot products within 10⁻⁵ of the shortest edge squared count as equal, and a cell that's already reduced is left as it is.
+- Absences are the general ones, which hold whatever the atoms are. A reflection that's missing only because of where the atoms sit, such as diamond's 222, isn't called absent.
+- If several operations force an absence, centering is named first, and otherwise the earliest in `operations()`.
