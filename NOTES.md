@@ -1,6 +1,7 @@
 # Notes
 
 ## Open questions about the spec
+- **Should two decimal places be enough in a cell whose longest diagonal is over 30 Å?** By default they aren't always. In Fd-3m with a = 24.3 Å, 0.13, 0.13, 0.13 typed for 1/8, 1/8, 1/8 has copies 0.34 Å apart, and gives 32 sites and not 8. A `merge_distance` of 0.43 Å gives 8. The default stays at 0.3 Å, because a larger one would also merge more split sites, and covering every cell with edges of 25 Å would take 0.75 Å, which is the bond in H₂.
 - **Are supercells meant to be accepted?** Operations such as `x+1/5, y, z` close into a real crystal's group, in a cell that's larger than it needs to be. They're accepted, so a slip such as `y+1/3` for `y+1/2` shows up as extra lattice points and not as a refusal.
 - **What if two of the "unique" atoms are at equivalent places?** That's how a site with mixed occupancy is written, so each atom is copied on its own, and both appear.
 

@@ -48,10 +48,12 @@ Lengths are in ångströms, angles in degrees and positions in fractional coordi
 
 | Option | Default | Meaning |
 |-|-|-|
-| `merge_distance` | 0.3 Å | Copies of an atom that are this close are one atom. Lower it for a split site |
+| `merge_distance` | 0.3 Å | Copies of an atom that are this close are one atom. Lower it for a split site, or raise it for coarse rounding |
 | `length_tolerance` | 0.001 | The share by which an operation may change a length and still fit the cell |
 | `angle_tolerance` | 0.1° | The same for an angle |
 | `max_lattice_points` | 512 | The largest supercell. It can be raised to 10,000 |
+
+An atom that's typed within half of `merge_distance` of its mirror, axis or center is put on it. So the default allows for rounding to two decimal places if the cell's longest diagonal is under 30 Å, as in a cube of 17 Å, and to three if it's under 300 Å. In a larger cell, type another place, or raise `merge_distance` to over a hundredth of that diagonal for two places, or a thousandth for three. A coordinate that's cut short, such as 0.66 for 2/3, can be twice as far out.
 
 Filling a cell with two million sites takes about 0.4 s, and so does searching a million reflections. A list of absences has no limit on its size, so check a resolution that a person typed before you ask for it.
 

@@ -1,9 +1,13 @@
 // The tolerances, and the one limit, that a caller can change.
 
 pub data Options {
-  // Copies of an atom that are at most this many ångströms apart are one atom. The default allows
-  // for coordinates of two decimal places in a cell of up to 25 Å, and of three in one of up to 250
-  // Å.
+  // Copies of an atom that are at most this many ångströms apart are one atom. So an atom that's
+  // typed within half this distance of its mirror, axis or center is put on it.
+  //
+  // The default allows for rounding to two decimal places if the cell's longest diagonal is under
+  // 30 Å, as in a cube of 17 Å, and to three if it's under 300 Å. In a larger cell, type another
+  // place, or raise this to over a hundredth of that diagonal for two places, or a thousandth for
+  // three.
   merge_distance: F64 = 0.3,
   // How much an operation may change a length, as a share of that length.
   length_tolerance: F64 = 0.001,

@@ -47,7 +47,7 @@ test "a rounded atom is put exactly on its axis, and only moved across it" {
   expect orbit.moved.is_near(8.3 * 3.0.sqrt() / 3000.0, 1e-9)
 }
 
-test "the default allows for the rounding that it says it does" {
+test "a threefold axis allows for rounding in a larger cell than every site does" {
   (edge, position) =
     each((25.0, [0.33, 0.67, 0.0]), (250.0, [0.333, 0.667, 0.0]), (250.0, [0.333, 0.666, 0.0]))
   expect orbit_of(cell_of(edge, edge, 9.0, gamma: 120.0), "-y,x-y,z", position).sites.size == 1
