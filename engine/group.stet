@@ -2,6 +2,7 @@
 
 import ./matrix { Matrix }
 import ./operation { Operation }
+import ./order
 import ./refusal { Refusal }
 
 // The identity comes first, and then the generators in their order.
@@ -41,9 +42,7 @@ pub fn close(generators: [Operation], max_lattice_points: Int) -> Group fails Re
   claim if succeeds { is_generated(result.operations, generators) }
 
   for generator in generators {
-    if not operation.has_finite_order(generator.rotation) {
-      fail Refusal.endless_generator(generator)
-    }
+    if not order.has_finite_order(generator.rotation) { fail Refusal.endless_generator(generator) }
   }
 
   var operations: List<Operation> = [operation.identity], seen = Set.of(operations)
@@ -93,7 +92,7 @@ fn finite_product(first: Operation, second: Operation) -> Operation fails Refusa
   claim if succeeds { result.is_product(first, second) }
 
   product = second.after(first) else fail Refusal.too_skewed
-  if not operation.has_finite_order(product.rotation) {
+  if not order.has_finite_order(product.rotation) {
     fail Refusal.endless_product(first, second, product)
   }
 

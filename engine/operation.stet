@@ -79,26 +79,6 @@ pub fn Operation.after(self, first: Operation) -> Operation? {
 
 pub fn Operation.is_translation(self) -> Bool { @rotation == matrix.identity }
 
-// Whether some power of this matrix is the identity, as it is for every rotation, mirror and
-// inversion of a crystal. The powers themselves could overflow, so this goes by the eigenvalues.
-pub fn has_finite_order(rotation: Matrix) -> Bool {
-  require matrix.is_small(rotation)
-
-  hand = matrix.determinant(rotation)
-  if hand.abs() != 1 { return false }
-
-  // Without its inversion, a turn by an angle has the trace 1 + 2 cos(angle), and so has its
-  // inverse.
-  turn = hand * matrix.trace_of(rotation)
-  if matrix.trace_of(matrix.adjugate(rotation)) != turn { return false }
-  match turn {
-    // Turns of 120, 90 and 60 degrees have three different eigenvalues, which rules out a shear.
-    0 | 1 | 2 => true
-    -1 | 3 => matrix.product(rotation, rotation) == matrix.identity
-    else => false
-  }
-}
-
 // Whole edges, times whole numbers, are still whole edges.
 pub proof fn wrapping_keeps_phase(row: Vector, v: Vector) {
   claim (matrix.dot(row, wrapped(v)) - matrix.dot(row, v)) % steps_per_edge == 0
