@@ -11,6 +11,7 @@ import ./engine/niggli
 import ./engine/notation
 import ./engine/operation { Operation, Point }
 import ./engine/options { Options }
+import ./engine/order
 import ./engine/refusal { Refusal }
 import ./engine/sites { Ruler }
 
@@ -69,12 +70,42 @@ export fn Crystal.new(cell: Cell, generators: [Text], atoms: [Atom], options: Op
     group.is_generated(result.operations(), parse_all(generators))
   }
 
+  // Each operation has finite order, and keeps the cell's shortest edges and their angles.
+  claim if succeeds {
+    every op in result.operations() {
+      order.is_periodic(op.rotation)
+        and fit.fits(
+          op,
+          basis.shortened(matrix.identity, Metric.of(cell)),
+          Metric.of(cell),
+          options,
+        )
+    }
+  }
+
+  // An operation that's blamed comes from the generators, and does what it's blamed for.
+  claim if fails :misfit(op, distortion) {
+    group.is_product_of(op, parse_all(generators))
+      and distortion.is_made_by(op, Metric.of(cell), options)
+  }
+
+  claim if fails refusal
+      and refusal is :endless_generator(_)
+        | :endless_product(_, _, _)
+        | :too_many_lattice_points(_) {
+    group.is_fair(refusal, parse_all(generators), options.max_lattice_points)
+  }
+
   given_metric = Metric.of(cell)
   symmetry = group.close(parse_all(generators), options.max_lattice_points)
   short_edges = basis.shortened(matrix.identity, given_metric)
 
   // Each generator can be within the tolerance while a product isn't, so all are tested.
-  for op in symmetry.operations {
+  for at, op in symmetry.operations {
+    invariant every i in 0..at {
+      fit.fits(symmetry.operations[i], short_edges, given_metric, options)
+    }
+
     if fit.distortion(op, short_edges, given_metric, options) is some(distortion) {
       fail Refusal.misfit(op, distortion)
     }
@@ -93,6 +124,8 @@ export fn Crystal.new(cell: Cell, generators: [Text], atoms: [Atom], options: Op
 }
 
 fn parse_all(texts: [Text]) -> List<Operation> fails Refusal {
+  claim if fails refusal { refusal is :unreadable(_, _) }
+
   texts.map(text => parse_operation(text))
 }
 
@@ -102,6 +135,8 @@ fn settle_all(
   ruler: Ruler,
   merge_distance: F64,
 ) -> List<SettledAtom> fails Refusal {
+  claim if fails refusal { refusal is :bad_position(_, _) | :no_common_site(_, _) }
+
   var settled = List<SettledAtom>()
   for at, atom in atoms {
     typed = sites.point_at(atom.position) else fail Refusal.bad_position(at, atom.label)

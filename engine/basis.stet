@@ -40,6 +40,8 @@ pub fn Basis.carry_operation(self, op: Operation) -> Operation {
 // Returns the three shortest vectors that span the same lattice as the rows of `start`, shortest
 // first. This is Minkowski's reduction.
 pub fn shortened(start: Matrix, metric: Metric) -> Matrix fails Refusal {
+  claim if fails refusal { refusal is :too_skewed }
+
   var edges = start
   loop {
     edges.sort_by(edge => metric.dot(edge, edge))

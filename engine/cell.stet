@@ -21,6 +21,8 @@ const min_volume_share = 1e-6
 pub type Metric { products: [[F64; 3]; 3] }
 
 pub fn Metric.of(cell: Cell) -> Metric fails Refusal {
+  claim if fails refusal { refusal is :bad_edge(_, _) | :bad_angle(_, _) | :no_volume }
+
   for (name, length) in [("a", cell.a), ("b", cell.b), ("c", cell.c)] {
     if not min_edge <= length <= max_edge { fail Refusal.bad_edge(name, length) }
   }

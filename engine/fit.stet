@@ -25,11 +25,53 @@ Distortion is Shown {
 
 fn name(vector: Vector) -> Text { notation.combination(vector, "abc") }
 
+// Whether the operation keeps each edge's length, and the angle between each two, as closely as the
+// options ask.
+pub spec fn fits(op: Operation, edges: Matrix, metric: Metric, options: Options) -> Bool {
+  opaque
+
+  [a, b, c] = edges
+  keeps_length(op, a, metric, options)
+    and keeps_length(op, b, metric, options)
+    and keeps_length(op, c, metric, options)
+    and keeps_angle(op, a, b, metric, options)
+    and keeps_angle(op, a, c, metric, options)
+    and keeps_angle(op, b, c, metric, options)
+}
+
+spec fn keeps_length(op: Operation, v: Vector, metric: Metric, options: Options) -> Bool {
+  metric.length(turned(op, v))
+    .is_near(metric.length(v), metric.length(v) * options.length_tolerance)
+}
+
+spec fn keeps_angle(op: Operation, u: Vector, v: Vector, metric: Metric, options: Options) -> Bool {
+  metric.angle(turned(op, u), turned(op, v)).is_near(metric.angle(u, v), options.angle_tolerance)
+}
+
+spec fn turned(op: Operation, v: Vector) -> Vector { matrix.times_column(op.rotation, v) }
+
+// Whether the operation makes just this change, and the options don't allow it.
+pub spec fn Distortion.is_made_by(self, op: Operation, metric: Metric, options: Options) -> Bool {
+  opaque
+
+  match self {
+    :length(v, before, after) => identical(before, metric.length(v))
+      and identical(after, metric.length(turned(op, v)))
+      and not keeps_length(op, v, metric, options)
+    :angle(u, v, before, after) => identical(before, metric.angle(u, v))
+      and identical(after, metric.angle(turned(op, u), turned(op, v)))
+      and not keeps_angle(op, u, v, metric, options)
+  }
+}
+
 // Returns a length or an angle that the operation changes by more than the options allow.
 //
 // `edges` have to be the cell's shortest. Between long and nearly parallel edges, a large
 // distortion would be a change of only a fraction of a degree.
 pub fn distortion(op: Operation, edges: Matrix, metric: Metric, options: Options) -> Distortion? {
+  claim (result is none) == fits(op, edges, metric, options)
+  claim if result is some(found) { found.is_made_by(op, metric, options) }
+
   images = edges.map(edge => matrix.times_column(op.rotation, edge))
   for at, edge in edges {
     (before, after) = (metric.length(edge), metric.length(images[at]))

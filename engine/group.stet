@@ -12,6 +12,7 @@ pub type Group { pub readonly operations: List<Operation> }
   claim every first in @operations {
     every second in @operations { has_product(@operations, first, second) }
   }
+  claim every op in @operations { order.is_periodic(op.rotation) }
 
 pub spec fn has_no_repeats(operations: [Operation]) -> Bool {
   every j in 0..operations.size {
@@ -32,6 +33,55 @@ pub spec fn is_generated(operations: [Operation], generators: [Operation]) -> Bo
   }
 }
 
+// Whether these are different products of the generators, beginning with the identity.
+spec fn are_products(operations: [Operation], generators: [Operation]) -> Bool {
+  operations.size > 0
+    and operations[0] == operation.identity
+    and has_no_repeats(operations)
+    and is_generated(operations, generators)
+}
+
+pub spec fn is_product_of(op: Operation, generators: [Operation]) -> Bool {
+  any operations: List<Operation> { are_products(operations, generators) and operations.has(op) }
+}
+
+// Whether the generators have more than `limit` products with one rotation. Those differ by pure
+// translations, so there are as many lattice points.
+spec fn has_too_many_shifts(generators: [Operation], limit: Int) -> Bool {
+  any operations: List<Operation> {
+    are_products(operations, generators)
+      and any extra: Operation { is_one_too_many(extra, operations, generators, limit) }
+  }
+}
+
+spec fn is_one_too_many(
+  extra: Operation,
+  operations: [Operation],
+  generators: [Operation],
+  limit: Int,
+) -> Bool {
+  not operations.has(extra)
+    and operations.count(op => op.rotation == extra.rotation) >= limit
+    and any first in operations {
+      any generator in generators { extra.is_product(first, generator) }
+    }
+}
+
+// Whether what a refusal says about the generators is true. Only three kinds say anything.
+pub spec fn is_fair(refusal: Refusal, generators: [Operation], max_lattice_points: Int) -> Bool {
+  match refusal {
+    :endless_generator(generator) =>
+      generators.has(generator) and order.is_endless(generator.rotation)
+    :endless_product(first, second, product) => is_product_of(first, generators)
+      and generators.has(second)
+      and product.is_product(first, second)
+      and order.is_endless(product.rotation)
+    :too_many_lattice_points(limit) =>
+      limit == max_lattice_points and has_too_many_shifts(generators, limit)
+    else => true
+  }
+}
+
 // Returns every product of the generators. This always ends, because an infinite group of integer
 // matrices has an element of infinite order, and the search stops at the first one.
 pub fn close(generators: [Operation], max_lattice_points: Int) -> Group fails Refusal {
@@ -40,6 +90,13 @@ pub fn close(generators: [Operation], max_lattice_points: Int) -> Group fails Re
   }
 
   claim if succeeds { is_generated(result.operations, generators) }
+  claim if fails refusal {
+    refusal is :endless_generator(_)
+        | :endless_product(_, _, _)
+        | :too_many_lattice_points(_)
+        | :too_skewed
+      and is_fair(refusal, generators, max_lattice_points)
+  }
 
   for generator in generators {
     if not order.has_finite_order(generator.rotation) { fail Refusal.endless_generator(generator) }
@@ -50,24 +107,28 @@ pub fn close(generators: [Operation], max_lattice_points: Int) -> Group fails Re
   // In the end, each rotation has one operation for each lattice point.
   var shift_counts = Map<Matrix, Int>.of_pairs([(matrix.identity, 1)])
   var done = 0
+  proof order.identity_is_periodic()
   while done < operations.size {
     invariant 0 <= done <= operations.size and is_sound(operations, seen, generators)
-    invariant is_expanded(operations, done, generators)
+    invariant is_expanded(operations, done, generators) and is_tally(shift_counts, operations)
 
     for at, generator in generators {
       invariant done < operations.size and is_sound(operations, seen, generators)
-      invariant is_expanded(operations, done, generators)
+      invariant is_expanded(operations, done, generators) and is_tally(shift_counts, operations)
       invariant every g in 0..at { has_product(operations, operations[done], generators[g]) }
 
+      prove is_product_of(operations[done], generators)
       product = finite_product(operations[done], generator)
       if seen.has(product) { continue }
 
       edit shift_count = shift_counts.get_or_insert(product.rotation, 0)
       if shift_count >= max_lattice_points {
+        prove is_one_too_many(product, operations, generators, max_lattice_points)
         fail Refusal.too_many_lattice_points(max_lattice_points)
       }
 
       shift_count += 1
+      proof one_more_product(operations, generators, done, at, product)
       seen.add(product)
       operations.push(product)
     }
@@ -89,7 +150,17 @@ pub fn close(generators: [Operation], max_lattice_points: Int) -> Group fails Re
 }
 
 fn finite_product(first: Operation, second: Operation) -> Operation fails Refusal {
-  claim if succeeds { result.is_product(first, second) }
+  claim if succeeds {
+    result.is_product(first, second) and order.is_periodic(result.rotation)
+  }
+
+  claim if fails refusal {
+    refusal is :too_skewed
+      or (refusal is :endless_product(a, b, product)
+        and (a, b) == (first, second)
+        and product.is_product(first, second)
+        and order.is_endless(product.rotation))
+  }
 
   product = second.after(first) else fail Refusal.too_skewed
   if not order.has_finite_order(product.rotation) {
@@ -109,11 +180,15 @@ pub fn Group.rotations(self) -> List<Matrix> { Set.of(@operations.map(op => op.r
 
 // What holds of the operations at each stage of the search.
 spec fn is_sound(operations: [Operation], seen: Set<Operation>, generators: [Operation]) -> Bool {
-  operations.size > 0
-    and operations[0] == operation.identity
-    and has_no_repeats(operations)
-    and is_generated(operations, generators)
+  are_products(operations, generators)
+    and (every op in operations { order.is_periodic(op.rotation) })
     and every op: Operation { seen.has(op) == operations.has(op) }
+}
+
+spec fn is_tally(counts: Map<Matrix, Int>, operations: [Operation]) -> Bool {
+  every rotation: Matrix {
+    (counts.get(rotation) else 0) == operations.count(op => op.rotation == rotation)
+  }
 }
 
 // Whether the first `count` operations have each been multiplied by every generator.
@@ -121,6 +196,21 @@ spec fn is_expanded(operations: [Operation], count: Int, generators: [Operation]
   every i in 0..min(count, operations.size) {
     every generator in generators { has_product(operations, operations[i], generator) }
   }
+}
+
+proof fn one_more_product(
+  operations: [Operation],
+  generators: [Operation],
+  i: Int,
+  g: Int,
+  product: Operation,
+) {
+  require are_products(operations, generators), not operations.has(product)
+  require 0 <= i < operations.size,
+    0 <= g < generators.size,
+    product.is_product(operations[i], generators[g])
+
+  claim are_products(operations + [product], generators)
 }
 
 proof fn has_generator(operations: [Operation], generators: [Operation], generator: Operation) {

@@ -17,6 +17,8 @@ const tolerance = 1e-5
 // Returns the reduced edges, given all the lattice points in the cell. They have the same hand as
 // the cell's own.
 pub fn reduce(lattice_points: [Point], metric: Metric) -> Basis fails Refusal {
+  claim if fails refusal { refusal is :too_skewed }
+
   shortest = basis.shortened(primitive_edges(lattice_points), metric)
   slack = tolerance * metric.dot(shortest[0], shortest[0])
   var choices = equally_short(shortest, metric, slack).map(edges => Choice.new(edges, metric))
