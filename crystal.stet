@@ -163,12 +163,57 @@ export fn Crystal.operations(self) -> List<Operation> { @group.operations }
 // Returns the whole cell's contents, as an orbit for each unique atom, in the order that they were
 // given.
 export fn Crystal.fill(self) -> List<Orbit> {
+  claim result.size == @atoms.size
+  claim every at, orbit in result {
+    orbit.label == @atoms[at].label
+      and identical(orbit.moved, @atoms[at].moved)
+      and are_copies(orbit.sites, @atoms[at].point, @operations())
+  }
+
   @atoms.map(atom => Orbit {
     label: atom.label,
     moved: atom.moved,
-    sites: sites.images_of(atom.point, @group.operations)
-      .map(image => Site { position: sites.position_of(image.point), operation: image.operation }),
+    sites: sites_of(atom.point, @group),
   })
+}
+
+fn sites_of(point: Point, symmetry: Group) -> List<Site> {
+  claim are_copies(result, point, symmetry.operations)
+
+  images = sites.images_of(point, symmetry.operations)
+  found = images.map(image => Site {
+    position: sites.position_of(image.point),
+    operation: image.operation,
+  })
+
+  prove every j in 0..found.size {
+    every i in 0..j { found[i].position != found[j].position }
+  } by {
+    sites.positions_differ(found[i].position, found[j].position, images[i].point, images[j].point)
+  }
+
+  found
+}
+
+// Whether these are all the images of a point, each once, beginning with the point itself.
+spec fn are_copies(found: [Site], point: Point, operations: [Operation]) -> Bool {
+  opaque
+
+  found.size > 0
+    and found[0].operation == operation.identity
+    and (every site in found {
+      operations.has(site.operation) and site.is_image(site.operation, point)
+    })
+    and (every op in operations {
+      any site in found { site.is_image(op, point) }
+    })
+    and every j in 0..found.size {
+      every i in 0..j { found[i].position != found[j].position }
+    }
+}
+
+spec fn Site.is_image(self, op: Operation, point: Point) -> Bool {
+  any place: Point { op.takes(point, place) and sites.is_at(@position, place) }
 }
 
 // Returns the Niggli cell of the lattice that the cell's edges and the group's centering span.
