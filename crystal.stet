@@ -96,6 +96,17 @@ export fn Crystal.new(cell: Cell, generators: [Text], atoms: [Atom], options: Op
     group.is_fair(refusal, parse_all(generators), options.max_lattice_points)
   }
 
+  // Each atom is kept, in its order, and is put on the mirrors and axes that it's nearly on.
+  claim if succeeds {
+    are_settled(
+      atoms,
+      result.atoms,
+      result.operations(),
+      Ruler.new(result.metric, basis.shortened(matrix.identity, Metric.of(cell))),
+      options.merge_distance,
+    )
+  }
+
   given_metric = Metric.of(cell)
   symmetry = group.close(parse_all(generators), options.max_lattice_points)
   short_edges = basis.shortened(matrix.identity, given_metric)
@@ -118,7 +129,7 @@ export fn Crystal.new(cell: Cell, generators: [Text], atoms: [Atom], options: Op
     fail Refusal.lattice_too_fine(repeat)
   }
 
-  ruler = Ruler { metric, short_edges: Basis.new(basis.shortened(short_edges, metric), 1) }
+  ruler = Ruler.new(metric, short_edges)
   settled = settle_all(atoms, symmetry, ruler, options.merge_distance)
   Crystal { cell, metric, group: symmetry, reduction, atoms: settled }
 }
@@ -135,10 +146,16 @@ fn settle_all(
   ruler: Ruler,
   merge_distance: F64,
 ) -> List<SettledAtom> fails Refusal {
+  claim if succeeds {
+    are_settled(atoms, result, symmetry.operations, ruler, merge_distance)
+  }
+
   claim if fails refusal { refusal is :bad_position(_, _) | :no_common_site(_, _) }
 
   var settled = List<SettledAtom>()
   for at, atom in atoms {
+    invariant are_settled(atoms[..at], settled, symmetry.operations, ruler, merge_distance)
+
     typed = sites.point_at(atom.position) else fail Refusal.bad_position(at, atom.label)
     point = sites.settle(typed, symmetry, ruler, merge_distance)
       else fail Refusal.no_common_site(at, atom.label)
@@ -146,6 +163,20 @@ fn settle_all(
   }
 
   settled
+}
+
+spec fn are_settled(
+  atoms: [Atom],
+  settled: [SettledAtom],
+  operations: [Operation],
+  ruler: Ruler,
+  merge_distance: F64,
+) -> Bool {
+  settled.size == atoms.size and every at, atom in atoms {
+    settled[at].label == atom.label
+      and sites.point_at(atom.position) is some(typed)
+      and sites.is_settled(typed, settled[at].point, operations, ruler, merge_distance)
+  }
 }
 
 // Reads one operation, written like `-x, y+1/2, -z`.

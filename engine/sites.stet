@@ -7,8 +7,9 @@
 import ./basis { Basis }
 import ./cell { Metric }
 import ./group { Group }
-import ./matrix { Vector }
+import ./matrix { Matrix, Vector }
 import ./operation { Operation, Point, input_step, steps_per_edge }
+import ./refusal { Refusal }
 
 // Returns the point that's nearest to these fractional coordinates, or none if one isn't finite.
 pub fn point_at(position: [F64; 3]) -> Point? {
@@ -63,7 +64,14 @@ proof fn coordinates_rise(x: F64, y: F64, at_x: Int, at_y: Int) {
 }
 
 // Measures between points, across the cell's faces where that's shorter.
-pub data Ruler { metric: Metric, short_edges: Basis }
+pub type Ruler { metric: Metric, short_edges: Basis }
+
+// The search for the shortest edges begins from the rows of `edges`.
+pub fn Ruler.new(metric: Metric, edges: Matrix) -> Ruler fails Refusal {
+  claim if fails refusal { refusal is :too_skewed }
+
+  Ruler { metric, short_edges: Basis.new(basis.shortened(edges, metric), 1) }
+}
 
 // Along a cell's shortest edges, rounding each coordinate finds the shortest way between two
 // points, as long as that's less than the shortest edge divided by this (or in fact by the root of
@@ -88,18 +96,28 @@ pub fn Ruler.distance(self, from: Point, to: Point) -> F64 {
 // than `merge_distance`. That's none if the operations which nearly fix it have no point in common.
 pub fn settle(typed: Point, symmetry: Group, ruler: Ruler, merge_distance: F64) -> Point? {
   claim if result is some(place) {
-    every op in symmetry.operations {
-      op.apply(place) == place or not ruler.distance(place, op.apply(place)) <= merge_distance
-    }
+    is_settled(typed, place, symmetry.operations, ruler, merge_distance)
   }
+
+  claim if is_clear(typed, symmetry.operations, ruler, merge_distance) { result == typed }
 
   var point = typed
 
   // Moving onto a mirror can bring an axis within reach. Each pass at least doubles the number of
   // operations that fix the point.
   loop {
-    near =
-      symmetry.operations.filter(op => ruler.distance(point, op.apply(point)) <= merge_distance)
+    invariant point == typed or has_merged(typed, point, symmetry.operations, ruler, merge_distance)
+    invariant point == typed or not is_clear(typed, symmetry.operations, ruler, merge_distance)
+
+    near = symmetry.operations.filter(op => {
+      image = op.apply(point)
+      image == point or ruler.distance(point, image) <= merge_distance
+    })
+
+    prove every op in symmetry.operations {
+      if ruler.distance(typed, op.apply(typed)) <= merge_distance { near.has(op) }
+    }
+
     if near.all(op => op.apply(point) == point) { return point }
 
     // A group with a second lattice point has a translation, which fixes nothing.
@@ -110,7 +128,43 @@ pub fn settle(typed: Point, symmetry: Group, ruler: Ruler, merge_distance: F64) 
 
     point = center_of_images(typed, site_group.operations, ruler)
     if site_group.operations.any(op => op.apply(point) != point) { return none }
+    prove every op in near { op.apply(point) == point }
   }
+}
+
+// Whether each image of the point is either the point itself or further than `merge_distance`.
+spec fn is_clear(point: Point, operations: [Operation], ruler: Ruler, merge_distance: F64) -> Bool {
+  every op in operations {
+    op.apply(point) == point or not ruler.distance(point, op.apply(point)) <= merge_distance
+  }
+}
+
+// Whether the place is exactly on each mirror, axis or center that the typed point was nearly on.
+spec fn has_merged(
+  typed: Point,
+  place: Point,
+  operations: [Operation],
+  ruler: Ruler,
+  merge_distance: F64,
+) -> Bool {
+  every op in operations {
+    if ruler.distance(typed, op.apply(typed)) <= merge_distance { op.apply(place) == place }
+  }
+}
+
+// Whether an atom's near copies have become one, and it was moved only if it had some.
+pub spec fn is_settled(
+  typed: Point,
+  place: Point,
+  operations: [Operation],
+  ruler: Ruler,
+  merge_distance: F64,
+) -> Bool {
+  opaque
+
+  has_merged(typed, place, operations, ruler, merge_distance)
+    and is_clear(place, operations, ruler, merge_distance)
+    and (place == typed or not is_clear(typed, operations, ruler, merge_distance))
 }
 
 fn center_of_images(typed: Point, operations: [Operation], ruler: Ruler) -> Point {
