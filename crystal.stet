@@ -295,6 +295,8 @@ export fn Crystal.absences(self, limits: IndexLimits) -> List<Absence> {
     }
   }
 
+  claim absence.is_in_order(result)
+
   absence.list(limits, @group.operations, _ => true)
 }
 
@@ -302,8 +304,22 @@ export fn Crystal.absences(self, limits: IndexLimits) -> List<Absence> {
 // order of h, then k, then l. The work grows as the cell's volume divided by `min_spacing` cubed.
 export fn Crystal.absences_to_resolution(self, min_spacing: F64) -> List<Absence> fails Refusal {
   claim if succeeds {
-    every found in result { found.is_justified(@operations()) }
+    every found in result {
+      found.is_justified(@operations()) and @resolves(found.reflection, min_spacing)
+    }
   }
+
+  claim if succeeds {
+    every hkl: Reflection {
+      if @resolves(hkl, min_spacing)
+          and @spans(hkl, min_spacing)
+          and absence.is_forced(hkl, @operations()) {
+        any found in result { found.reflection == hkl }
+      }
+    }
+  }
+
+  claim if succeeds { absence.is_in_order(result) }
 
   if not min_spacing > 0.0 { fail Refusal.bad_resolution(min_spacing) }
 
@@ -311,10 +327,27 @@ export fn Crystal.absences_to_resolution(self, min_spacing: F64) -> List<Absence
   reach = (1.0 + 1e-9) / min_spacing
   var limits: IndexLimits = [0, 0, 0]
   for axis, edge in matrix.identity {
-    limits[axis] = (@metric.length(edge) * reach).floor().to_int(0, matrix.max_entry)
-      else fail Refusal.bad_resolution(min_spacing)
+    invariant every i in 0..axis {
+      absence.is_limit_for(limits[i], @metric.length(matrix.identity[i]) * reach)
+    }
+
+    limits[axis] =
+      absence.limit_for(@metric.length(edge) * reach) else fail Refusal.bad_resolution(min_spacing)
   }
 
   reciprocal = @metric.reciprocal()
   absence.list(limits, @group.operations, reflection => reciprocal.length(reflection) <= reach)
+}
+
+// Whether the reflection's planes are at least this far apart, to one part in a billion.
+spec fn Crystal.resolves(self, hkl: Reflection, spacing: F64) -> Bool {
+  @metric.reciprocal().length(hkl) <= (1.0 + 1e-9) / spacing
+}
+
+// Whether each edge is long enough to cross its index's number of planes that are this far apart.
+// In exact geometry this follows from `resolves`, but that step is only tested.
+spec fn Crystal.spans(self, hkl: Reflection, spacing: F64) -> Bool {
+  every axis in 0..3 {
+    F64(hkl[axis].abs()) <= @metric.length(matrix.identity[axis]) * ((1.0 + 1e-9) / spacing)
+  }
 }

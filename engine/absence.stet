@@ -60,13 +60,43 @@ pub spec fn is_forced(hkl: Reflection, operations: [Operation]) -> Bool {
   any op in operations { is_forced_by(op, hkl) }
 }
 
-// Whether an absence names one of these operations, and that one does force it.
+// Whether an absence names one of these operations, and that one does force it. It has to blame
+// centering if any pure translation forces it.
 pub spec fn Absence.is_justified(self, operations: [Operation]) -> Bool {
-  operations.has(@operation) and is_forced_by(@operation, @reflection)
+  operations.has(@operation)
+    and is_forced_by(@operation, @reflection)
+    and (@cause == :centering) == (@operation.rotation == matrix.identity)
+    and (@cause == :centering or every op in operations {
+      op.rotation != matrix.identity or not is_forced_by(op, @reflection)
+    })
+}
+
+// Whether the list is in order of h, then k, then l, and has no reflection twice.
+pub spec fn is_in_order(absences: [Absence]) -> Bool {
+  every j in 0..absences.size {
+    [h, k, l] = absences[j].reflection
+    every i in 0..j { is_before(absences[i].reflection, h, k, l) }
+  }
+}
+
+spec fn is_before(hkl: Reflection, h: Int, k: Int, l: Int) -> Bool {
+  hkl[0] < h or (hkl[0] == h and (hkl[1] < k or (hkl[1] == k and hkl[2] < l)))
 }
 
 pub spec fn is_within(hkl: Reflection, limits: IndexLimits) -> Bool {
   hkl[0].abs() <= limits[0] and hkl[1].abs() <= limits[1] and hkl[2].abs() <= limits[2]
+}
+
+// Returns the largest index that's within the bound, or none if that's out of range.
+pub fn limit_for(bound: F64) -> IndexLimit? {
+  claim if result is some(limit) { is_limit_for(limit, bound) }
+  claim if 0.0 <= bound <= F64(matrix.max_entry) { result is not none }
+
+  IndexLimit.of(try bound.floor().to_int())
+}
+
+pub spec fn is_limit_for(limit: IndexLimit, bound: F64) -> Bool {
+  every index: IndexLimit { index <= limit or not F64(index) <= bound }
 }
 
 // Returns why a reflection is absent, or none if symmetry allows it.
@@ -95,8 +125,12 @@ pub fn list(
   is_wanted: pure fn(Reflection) -> Bool,
 ) -> List<Absence> {
   claim every each in result {
-    each.is_justified(operations) and is_within(each.reflection, limits)
+    each.is_justified(operations)
+      and is_within(each.reflection, limits)
+      and is_wanted(each.reflection)
   }
+
+  claim is_in_order(result)
 
   claim every hkl: Reflection {
     if is_within(hkl, limits) and is_wanted(hkl) and is_forced(hkl, operations) {
@@ -107,12 +141,17 @@ pub fn list(
   var found = List<Absence>()
   for h in -limits[0]..limits[0] + 1 {
     invariant lists_before(found, h, -limits[1], -limits[2], limits, operations, is_wanted)
+    invariant is_in_order(found)
+      and every each in found { is_before(each.reflection, h, -limits[1], -limits[2]) }
 
     for k in -limits[1]..limits[1] + 1 {
       invariant lists_before(found, h, k, -limits[2], limits, operations, is_wanted)
+      invariant is_in_order(found)
+        and every each in found { is_before(each.reflection, h, k, -limits[2]) }
 
       for l in -limits[2]..limits[2] + 1 {
         invariant lists_before(found, h, k, l, limits, operations, is_wanted)
+        invariant is_in_order(found) and every each in found { is_before(each.reflection, h, k, l) }
 
         if is_wanted([h, k, l]) and find([h, k, l], operations) is some(absence) {
           found.push(absence)
@@ -135,8 +174,10 @@ spec fn lists_before(
   is_wanted: pure fn(Reflection) -> Bool,
 ) -> Bool {
   every hkl: Reflection {
-    is_earlier = hkl[0] < h or (hkl[0] == h and (hkl[1] < k or (hkl[1] == k and hkl[2] < l)))
-    if is_earlier and is_within(hkl, limits) and is_wanted(hkl) and is_forced(hkl, operations) {
+    if is_before(hkl, h, k, l)
+        and is_within(hkl, limits)
+        and is_wanted(hkl)
+        and is_forced(hkl, operations) {
       any each in found { each.reflection == hkl }
     }
   }

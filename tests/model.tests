@@ -184,6 +184,38 @@ test "a reflection is listed exactly when the filled cell's waves cancel" (
   }
 }
 
+// The spacings are worked out on the sample's own edges, where no index within reach is above 5.
+test "a list by resolution has every absence within it, however slanted the edges are" (
+  setting: Setting,
+  seed: u32,
+) {
+  crystal = setting.grown([])
+  min_spacing = 2.5 + 2.0 * random_positions(seed, 1)[0][0]
+  edges = cartesian_edges(setting.sample.cell())
+  reciprocal = map3([0, 1, 2], i => cross(edges[(i + 1) % 3], edges[(i + 2) % 3]))
+  var expected = List<[Int; 3]>()
+  for n in 0..13 * 13 * 13 {
+    own = [n / 169 - 6, n / 13 % 13 - 6, n % 13 - 6]
+    if norm(along(reciprocal, floats(own))) * min_spacing > volume(edges) { continue }
+    reflection = reindexed(own, slanted_edges(setting.slants))
+    if crystal.absence(reflection) is not none { expected.push(reflection) }
+  }
+
+  expect crystal.absences_to_resolution(min_spacing).map(absence => floats(absence.reflection))
+    == expected.sorted_by(hkl => (hkl[0], hkl[1], hkl[2])).map(hkl => floats(hkl))
+
+  // The reduced crystal has the same ones under its own indices, apart from those of centering.
+  given_edges = crystal.reduced_cell().given_edges
+  in_reduced = crystal.reduced().absences_to_resolution(min_spacing)
+  expect Set.of(in_reduced.map(absence => reindexed(absence.reflection, given_edges)))
+    == Set.of(expected.filter(hkl => crystal.absence(hkl)?.cause != :centering))
+}
+
+// Returns a reflection's indices for other edges, which are given in terms of its own.
+fn reindexed(reflection: [Int; 3], edges: [[Int; 3]; 3]) -> [Int; 3] {
+  map3(edges, edge => [0, 1, 2].sum(i => edge[i] * reflection[i]))
+}
+
 test "the reduced cell holds the same crystal" (setting: Setting, seed: u32) {
   crystal = setting.grown(random_positions(seed, 2) + [setting.carried([0.0, 0.0, 0.0])])
   (found, reduced) = (crystal.reduced_cell(), crystal.reduced())
@@ -209,7 +241,7 @@ test "the reduced cell holds the same crystal" (setting: Setting, seed: u32) {
   expect reduced.operations().size * centering.size == crystal.operations().size
   for n in 0..125 {
     reflection = [n / 25 - 2, n / 5 % 5 - 2, n % 5 - 2]
-    given = map3(found.given_edges, edge => [0, 1, 2].sum(i => edge[i] * reflection[i]))
+    given = reindexed(reflection, found.given_edges)
     expect reduced.absence(reflection)?.cause == crystal.absence(given)?.cause
   }
 }
