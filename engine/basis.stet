@@ -1,8 +1,10 @@
 // Other choices of edges for a cell's lattice, and the search for the shortest.
 
+part proofs/basis
+
 import ./cell { Metric }
-import ./matrix { Matrix, Vector }
-import ./operation { Operation, Point }
+import ./matrix { Axis, Matrix, Vector }
+import ./operation { Operation, Point, steps_per_edge }
 import ./refusal { Refusal }
 
 // New edges, whose lattice contains the old ones.
@@ -13,28 +15,84 @@ pub type Basis {
   // Each row is an old edge in terms of the new ones.
   pub readonly inverse: Matrix,
 } where matrix.is_small(edges) and matrix.is_small(inverse) and denominator > 0
+  claim matrix.multiply_to(@inverse, @edges, @denominator)
 
 pub const unchanged = Basis { edges: matrix.identity, denominator: 1, inverse: matrix.identity }
 
 pub fn Basis.new(edges: Matrix, denominator: Int) -> Basis fails Refusal {
+  claim if succeeds { result.edges == edges and result.denominator == denominator }
+  claim if fails refusal { refusal is :too_skewed }
+
   if not matrix.is_small(edges) { fail Refusal.too_skewed }
 
   adjugate = matrix.product(matrix.diagonal(denominator), matrix.adjugate(edges))
   inverse = matrix.divided(adjugate, matrix.determinant(edges))
   if not matrix.is_small(inverse) { fail Refusal.too_skewed }
+  proof adjugate_inverts(edges, denominator, inverse)
   Basis { edges, denominator, inverse }
+}
+
+// Whether `carried` is the same place as `point`, give or take whole new edges. That's x, y and z
+// times the old edges, each of which is written in terms of the new ones.
+pub spec fn Basis.is_same_place(self, point: Point, carried: Point) -> Bool {
+  opaque
+
+  [a, b, c] = @inverse
+  every i in 0..3 {
+    (point[0] * a[i] + point[1] * b[i] + point[2] * c[i] - carried[i]) % steps_per_edge == 0
+  }
+}
+
+// Whether both operations take the origin to the same place, and turn each old edge the same way.
+// They then move every point alike (see `operations_move_alike`).
+pub spec fn Basis.is_same_operation(self, op: Operation, carried: Operation) -> Bool {
+  opaque
+
+  @is_same_place(op.shift, carried.shift) and turn_alike(@inverse, op.rotation, carried.rotation)
+}
+
+spec fn turn_alike(edges: Matrix, r: Matrix, carried: Matrix) -> Bool {
+  every edge: Axis {
+    every i: Axis {
+      carried[i][0] * edges[edge][0]
+          + carried[i][1] * edges[edge][1]
+          + carried[i][2] * edges[edge][2]
+        == r[0][edge] * edges[0][i] + r[1][edge] * edges[1][i] + r[2][edge] * edges[2][i]
+    }
+  }
 }
 
 // Returns the same place in terms of the new edges. The origin stays where it is.
 pub fn Basis.carry_point(self, point: Point) -> Point {
+  claim @is_same_place(point, result)
+
   operation.wrapped(matrix.row_times(point, @inverse))
 }
 
 // Returns the same operation in terms of the new edges. It has to map their lattice onto itself.
 pub fn Basis.carry_operation(self, op: Operation) -> Operation {
+  claim @is_same_operation(op, result)
+
   images_in_old = matrix.product(@edges, matrix.transposed(op.rotation))
   images = matrix.divided(matrix.product(images_in_old, @inverse), @denominator)
+  proof conjugate_turns_alike(self, op.rotation, images_in_old, images)
   Operation { rotation: matrix.transposed(images), shift: @carry_point(op.shift) }
+}
+
+// An atom's image under an operation is the same place, whichever edges it's worked out on.
+pub proof fn operations_move_alike(
+  basis: Basis,
+  op: Operation,
+  carried_op: Operation,
+  from: Point,
+  carried_from: Point,
+  to: Point,
+  carried_to: Point,
+) {
+  require basis.is_same_operation(op, carried_op), basis.is_same_place(from, carried_from)
+  require op.takes(from, to), carried_op.takes(carried_from, carried_to)
+
+  claim basis.is_same_place(to, carried_to)
 }
 
 // Returns the three shortest vectors that span the same lattice as the rows of `start`, shortest

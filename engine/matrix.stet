@@ -5,6 +5,8 @@ pub type Vector = [Int; 3]
 // A matrix is a list of its rows.
 pub type Matrix = [Vector; 3]
 
+pub type Axis = Int where 0 <= it <= 2
+
 pub const identity: Matrix = [[1, 0, 0], [0, 1, 0], [0, 0, 1]]
 
 // With entries of at most this size, a product of three matrices fits in 64 bits, and so does a
@@ -71,4 +73,24 @@ pub fn divided_vector(v: Vector, divisor: Int) -> Vector {
 
 pub fn divided(m: Matrix, divisor: Int) -> Matrix {
   [divided_vector(m[0], divisor), divided_vector(m[1], divisor), divided_vector(m[2], divisor)]
+}
+
+// The entry of ab in row i and column j.
+pub spec fn product_entry(a: Matrix, b: Matrix, i: Axis, j: Axis) -> Int {
+  a[i][0] * b[0][j] + a[i][1] * b[1][j] + a[i][2] * b[2][j]
+}
+
+pub spec fn is_product(ab: Matrix, a: Matrix, b: Matrix) -> Bool {
+  every i: Axis {
+    every j: Axis { ab[i][j] == product_entry(a, b, i, j) }
+  }
+}
+
+// Whether ab is the identity times `factor`.
+pub spec fn multiply_to(a: Matrix, b: Matrix, factor: Int) -> Bool {
+  every i: Axis {
+    every j: Axis {
+      product_entry(a, b, i, j) == if i == j { factor } else { 0 }
+    }
+  }
 }

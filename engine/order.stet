@@ -2,7 +2,7 @@
 
 part proofs/order
 
-import ./matrix { Matrix }
+import ./matrix { Axis, Matrix }
 
 // Whether some power of this matrix is the identity, as it is for every rotation, mirror and
 // inversion of a crystal. The powers themselves could overflow, so this goes by the eigenvalues.
@@ -54,8 +54,6 @@ spec fn is_identity_after(r: Matrix, n: Int) -> Bool {
     every j: Axis { power(r, n, i, j) == power(r, 0, i, j) }
   }
 }
-
-type Axis = Int where 0 <= it <= 2
 
 // The entry of rⁿ in row i and column j.
 spec fn power(r: Matrix, n: Int, i: Axis, j: Axis) -> Int {
