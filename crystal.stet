@@ -261,12 +261,16 @@ export fn Crystal.reduced_cell(self) -> ReducedCell {
 // Returns the same crystal in its reduced cell, with the same origin. Its operations, atoms and
 // reflections are all in terms of the reduced edges.
 export fn Crystal.reduced(self) -> Crystal {
-  // Operations that differ only by centering become one.
-  carried = Set.of(@group.operations.map(op => @reduction.carry_operation(op))).keys()
+  claim @reduction.is_same_symmetry(@operations(), result.operations())
+  claim result.atoms.size == @atoms.size
+  claim every at, atom in result.atoms {
+    atom.label == @atoms[at].label and @reduction.is_same_place(@atoms[at].point, atom.point)
+  }
+
   Crystal {
     cell: @reduced_cell().cell,
     metric: @metric.with_edges(@reduction.edges, @reduction.denominator),
-    group: group.close(carried, 1) catch _ { panic("a group is still a group in other axes") },
+    group: @reduction.carry_group(@group),
     reduction: basis.unchanged,
     atoms: @atoms.map(atom => SettledAtom { ..atom, point: @reduction.carry_point(atom.point) }),
   }

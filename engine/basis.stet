@@ -3,6 +3,7 @@
 part proofs/basis
 
 import ./cell { Metric }
+import ./group { Group }
 import ./matrix { Axis, Matrix, Vector }
 import ./operation { Operation, Point, steps_per_edge }
 import ./refusal { Refusal }
@@ -77,6 +78,39 @@ pub fn Basis.carry_operation(self, op: Operation) -> Operation {
   images = matrix.divided(matrix.product(images_in_old, @inverse), @denominator)
   proof conjugate_turns_alike(self, op.rotation, images_in_old, images)
   Operation { rotation: matrix.transposed(images), shift: @carry_point(op.shift) }
+}
+
+// Whether each operation of either list is the same as one of the other's.
+pub spec fn Basis.is_same_symmetry(self, operations: [Operation], carried: [Operation]) -> Bool {
+  (every op in operations {
+    any each in carried { @is_same_operation(op, each) }
+  }) and every each in carried { @comes_from(operations, each) }
+}
+
+spec fn Basis.comes_from(self, operations: [Operation], carried: Operation) -> Bool {
+  any op in operations { @is_same_operation(op, carried) }
+}
+
+// Returns the same group in terms of the new edges, which have to be primitive.
+pub fn Basis.carry_group(self, symmetry: Group) -> Group {
+  claim @is_same_symmetry(symmetry.operations, result.operations)
+
+  // Operations that differ only by centering become one.
+  all = symmetry.operations.map(op => @carry_operation(op))
+  distinct = Set.of(all).keys()
+  prove every op in distinct { @comes_from(symmetry.operations, op) }
+  carried = group.close(distinct, 1) catch _ { panic("a group is still a group in other axes") }
+  prove every at, op in symmetry.operations {
+    carried.operations.has(all[at]) and @is_same_operation(op, all[at])
+  }
+
+  prove every j in 0..carried.operations.size {
+    @comes_from(symmetry.operations, carried.operations[j])
+  } by {
+    closing_adds_nothing(self, symmetry, distinct, carried, j)
+  }
+
+  carried
 }
 
 // An atom's image under an operation is the same place, whichever edges it's worked out on.

@@ -59,10 +59,7 @@ proof fn product_associates(
 
   claim matrix.product_entry(a, bc, i, j) == factor * c[i][j]
 
-  prove matrix.product_entry(a, bc, i, j)
-    == matrix.product_entry(a, b, i, 0) * c[0][j]
-      + matrix.product_entry(a, b, i, 1) * c[1][j]
-      + matrix.product_entry(a, b, i, 2) * c[2][j]
+  prove matrix.product_entry(a, bc, i, j) == left_first(a, b, c, i, j)
 }
 
 proof fn conjugate_turns_alike(basis: Basis, r: Matrix, images_in_old: Matrix, images: Matrix) {
@@ -110,4 +107,139 @@ proof fn conjugate_entry(
   prove (matrix.product_entry(inverse, images, i, j) - matrix.product_entry(turned, inverse, i, j))
       * denominator
     == 0
+}
+
+proof fn products_are_the_same(
+  basis: Basis,
+  a: Operation,
+  b: Operation,
+  ab: Operation,
+  new_a: Operation,
+  new_b: Operation,
+  new_ab: Operation,
+) {
+  require basis.is_same_operation(a, new_a), basis.is_same_operation(b, new_b)
+  require ab.is_product(a, b), new_ab.is_product(new_a, new_b)
+
+  claim basis.is_same_operation(ab, new_ab)
+
+  operations_move_alike(basis, b, new_b, a.shift, new_a.shift, ab.shift, new_ab.shift)
+  prove matrix.is_product(ab.rotation, b.rotation, a.rotation)
+  prove matrix.is_product(new_ab.rotation, new_b.rotation, new_a.rotation)
+  products_turn_alike(
+    basis.inverse, a.rotation, b.rotation, ab.rotation, new_a.rotation, new_b.rotation,
+    new_ab.rotation,
+  )
+}
+
+proof fn products_turn_alike(
+  edges: Matrix,
+  a: Matrix,
+  b: Matrix,
+  ba: Matrix,
+  new_a: Matrix,
+  new_b: Matrix,
+  new_ba: Matrix,
+) {
+  require turn_alike(edges, a, new_a), turn_alike(edges, b, new_b)
+  require matrix.is_product(ba, b, a), matrix.is_product(new_ba, new_b, new_a)
+
+  claim turn_alike(edges, ba, new_ba)
+
+  m = matrix.transposed(edges)
+  prove commute(m, a, new_a) and commute(m, b, new_b)
+  prove every i: Axis {
+    every j: Axis {
+      matrix.product_entry(new_ba, m, i, j) == matrix.product_entry(m, ba, i, j)
+    }
+  } by {
+    products_commute(m, a, b, ba, new_a, new_b, new_ba, i, j)
+  }
+}
+
+// Whether new_r m is m r.
+spec fn commute(m: Matrix, r: Matrix, new_r: Matrix) -> Bool {
+  every i: Axis {
+    every j: Axis {
+      matrix.product_entry(new_r, m, i, j) == matrix.product_entry(m, r, i, j)
+    }
+  }
+}
+
+proof fn products_commute(
+  m: Matrix,
+  a: Matrix,
+  b: Matrix,
+  ba: Matrix,
+  new_a: Matrix,
+  new_b: Matrix,
+  new_ba: Matrix,
+  i: Axis,
+  j: Axis,
+) {
+  require commute(m, a, new_a), commute(m, b, new_b)
+  require matrix.is_product(ba, b, a), matrix.is_product(new_ba, new_b, new_a)
+
+  claim matrix.product_entry(new_ba, m, i, j) == matrix.product_entry(m, ba, i, j)
+
+  prove matrix.product_entry(new_ba, m, i, j) == right_first(new_b, new_a, m, i, j)
+  prove matrix.product_entry(new_a, m, 0, j) == matrix.product_entry(m, a, 0, j)
+  prove matrix.product_entry(new_a, m, 1, j) == matrix.product_entry(m, a, 1, j)
+  prove matrix.product_entry(new_a, m, 2, j) == matrix.product_entry(m, a, 2, j)
+  prove right_first(new_b, new_a, m, i, j) == right_first(new_b, m, a, i, j)
+  prove right_first(new_b, m, a, i, j) == left_first(new_b, m, a, i, j)
+  prove matrix.product_entry(new_b, m, i, 0) == matrix.product_entry(m, b, i, 0)
+  prove matrix.product_entry(new_b, m, i, 1) == matrix.product_entry(m, b, i, 1)
+  prove matrix.product_entry(new_b, m, i, 2) == matrix.product_entry(m, b, i, 2)
+  prove left_first(new_b, m, a, i, j) == left_first(m, b, a, i, j)
+  prove left_first(m, b, a, i, j) == matrix.product_entry(m, ba, i, j)
+}
+
+// An entry of (ab)c.
+spec fn left_first(a: Matrix, b: Matrix, c: Matrix, i: Axis, j: Axis) -> Int {
+  matrix.product_entry(a, b, i, 0) * c[0][j]
+    + matrix.product_entry(a, b, i, 1) * c[1][j]
+    + matrix.product_entry(a, b, i, 2) * c[2][j]
+}
+
+// An entry of a(bc).
+spec fn right_first(a: Matrix, b: Matrix, c: Matrix, i: Axis, j: Axis) -> Int {
+  a[i][0] * matrix.product_entry(b, c, 0, j)
+    + a[i][1] * matrix.product_entry(b, c, 1, j)
+    + a[i][2] * matrix.product_entry(b, c, 2, j)
+}
+
+// Each operation of the new group is an earlier one followed by a carried one, and the old group
+// has the product of the two that those came from.
+proof fn closing_adds_nothing(
+  basis: Basis,
+  symmetry: Group,
+  generators: [Operation],
+  carried: Group,
+  j: Int,
+) {
+  require 0 <= j < carried.operations.size, group.is_generated(carried.operations, generators)
+  require every generator in generators { basis.comes_from(symmetry.operations, generator) }
+  decreases j
+
+  claim basis.comes_from(symmetry.operations, carried.operations[j])
+
+  if j == 0 {
+    prove basis.is_same_operation(operation.identity, operation.identity)
+    return
+  }
+
+  new_ab = carried.operations[j]
+  i = carried.operations[..j].find_where(earlier => any g in generators {
+    new_ab.is_product(earlier, g)
+  }) else return
+
+  new_a = carried.operations[i]
+  new_b = generators.first_where(g => new_ab.is_product(new_a, g)) else return
+  closing_adds_nothing(basis, symmetry, generators, carried, i)
+  a = symmetry.operations.first_where(op => basis.is_same_operation(op, new_a)) else return
+  b = symmetry.operations.first_where(op => basis.is_same_operation(op, new_b)) else return
+  prove group.has_product(symmetry.operations, a, b)
+  ab = symmetry.operations.first_where(op => op.is_product(a, b)) else return
+  products_are_the_same(basis, a, b, ab, new_a, new_b, new_ab)
 }
