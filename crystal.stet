@@ -24,6 +24,8 @@ pub type Crystal {
   reduction: Basis,
   atoms: List<SettledAtom>,
 }
+  // The reduced edges have the same hand as the cell's own.
+  claim matrix.volume_of(@reduction.edges) > 0
 
 type SettledAtom { label: Text, point: Point, moved: F64 }
 
@@ -249,6 +251,9 @@ spec fn Site.is_image(self, op: Operation, point: Point) -> Bool {
 
 // Returns the Niggli cell of the lattice that the cell's edges and the group's centering span.
 export fn Crystal.reduced_cell(self) -> ReducedCell {
+  claim result.given_edges == @reduction.inverse and matrix.volume_of(result.given_edges) > 0
+
+  proof basis.inverse_keeps_hand(@reduction)
   denominator = @reduction.denominator
   ReducedCell {
     cell: @metric.cell_with(@reduction.edges, denominator),

@@ -21,7 +21,10 @@ pub type Basis {
 pub const unchanged = Basis { edges: matrix.identity, denominator: 1, inverse: matrix.identity }
 
 pub fn Basis.new(edges: Matrix, denominator: Int) -> Basis fails Refusal {
-  claim if succeeds { result.edges == edges and result.denominator == denominator }
+  claim if succeeds {
+    result.edges == edges and result.denominator == denominator and matrix.volume_of(edges) != 0
+  }
+
   claim if fails refusal { refusal is :too_skewed }
 
   if not matrix.is_small(edges) { fail Refusal.too_skewed }
@@ -31,6 +34,18 @@ pub fn Basis.new(edges: Matrix, denominator: Int) -> Basis fails Refusal {
   if not matrix.is_small(inverse) { fail Refusal.too_skewed }
   proof adjugate_inverts(edges, denominator, inverse)
   Basis { edges, denominator, inverse }
+}
+
+// New edges that have the old ones' hand also give it to the old ones, so nothing that's carried
+// becomes its mirror image.
+pub proof fn inverse_keeps_hand(basis: Basis) {
+  require matrix.volume_of(basis.edges) > 0
+
+  claim matrix.volume_of(basis.inverse) > 0
+
+  scale = basis.denominator
+  matrix.volumes_multiply(matrix.diagonal(scale), basis.inverse, basis.edges)
+  prove matrix.volume_of(matrix.diagonal(scale)) > 0
 }
 
 // Whether `carried` is the same place as `point`, give or take whole new edges. That's x, y and z

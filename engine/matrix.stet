@@ -56,7 +56,11 @@ pub fn transposed(m: Matrix) -> Matrix {
 
 pub fn trace_of(m: Matrix) -> Int { m[0][0] + m[1][1] + m[2][2] }
 
-pub fn determinant(m: Matrix) -> Int { dot(m[0], cross(m[1], m[2])) }
+pub fn determinant(m: Matrix) -> Int {
+  claim result == volume_of(m)
+
+  dot(m[0], cross(m[1], m[2]))
+}
 
 // Returns the inverse times the determinant, which needs no fractions.
 pub fn adjugate(m: Matrix) -> Matrix {
@@ -93,4 +97,17 @@ pub spec fn multiply_to(a: Matrix, b: Matrix, factor: Int) -> Bool {
       product_entry(a, b, i, j) == if i == j { factor } else { 0 }
     }
   }
+}
+
+// The determinant, which is positive if the rows have the same hand as the axes.
+pub spec fn volume_of(m: Matrix) -> Int {
+  m[0][0] * (m[1][1] * m[2][2] - m[1][2] * m[2][1])
+    + m[0][1] * (m[1][2] * m[2][0] - m[1][0] * m[2][2])
+    + m[0][2] * (m[1][0] * m[2][1] - m[1][1] * m[2][0])
+}
+
+pub proof fn volumes_multiply(ab: Matrix, a: Matrix, b: Matrix) {
+  require is_product(ab, a, b)
+
+  claim volume_of(ab) == volume_of(a) * volume_of(b)
 }

@@ -17,6 +17,10 @@ const tolerance = 1e-5
 // Returns the reduced edges, given all the lattice points in the cell. They have the same hand as
 // the cell's own.
 pub fn reduce(lattice_points: [Point], metric: Metric) -> Basis fails Refusal {
+  claim if succeeds {
+    matrix.volume_of(result.edges) > 0 and result.denominator == lattice_points.size
+  }
+
   claim if fails refusal { refusal is :too_skewed }
 
   shortest = basis.shortened(primitive_edges(lattice_points), metric)
@@ -47,6 +51,10 @@ fn Choice.new(edges: Matrix, metric: Metric) -> Choice {
 }
 
 fn keep_least(edit choices: List<Choice>, slack: F64, score: fn(Choice) -> F64) {
+  claim every choice in choices {
+    any earlier in old choices { earlier.edges == choice.edges }
+  }
+
   var least = F64.infinity()
   for choice in choices { least = min(least, score(choice)) }
   choices.retain(choice => score(choice) <= least + slack)
@@ -74,6 +82,8 @@ fn primitive_edges(lattice_points: [Point]) -> Matrix {
 // `shortest`. Such edges are always sums and differences of the shortest ones, with each used at
 // most once.
 fn equally_short(shortest: Matrix, metric: Metric, slack: F64) -> List<Matrix> {
+  claim every edges in result { matrix.volume_of(edges) >= 0 }
+
   sums = List.filled_by(27, at => [at / 9 - 1, at / 3 % 3 - 1, at % 3 - 1])
   rivals = shortest.map(edge => sums.filter(sum => {
     rival = matrix.row_times(sum, shortest)
@@ -85,7 +95,12 @@ fn equally_short(shortest: Matrix, metric: Metric, slack: F64) -> List<Matrix> {
   for a in rivals[0] {
     for b in rivals[1] {
       for c in rivals[2] {
-        if matrix.determinant([a, b, c]) == hand { found.push(matrix.product([a, b, c], shortest)) }
+        if matrix.determinant([a, b, c]) == hand {
+          edges = matrix.product([a, b, c], shortest)
+          proof matrix.volumes_multiply(edges, [a, b, c], shortest)
+          prove matrix.volume_of(edges) >= 0
+          found.push(edges)
+        }
       }
     }
   }

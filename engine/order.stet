@@ -2,7 +2,7 @@
 
 part proofs/order
 
-import ./matrix { Axis, Matrix }
+import ./matrix { Axis, Matrix, volume_of }
 
 // Whether some power of this matrix is the identity, as it is for every rotation, mirror and
 // inversion of a crystal. The powers themselves could overflow, so this goes by the eigenvalues.

@@ -6,12 +6,6 @@
 
 part of order
 
-spec fn hand_of(r: Matrix) -> Int {
-  r[0][0] * (r[1][1] * r[2][2] - r[1][2] * r[2][1])
-    + r[0][1] * (r[1][2] * r[2][0] - r[1][0] * r[2][2])
-    + r[0][2] * (r[1][0] * r[2][1] - r[1][1] * r[2][0])
-}
-
 spec fn diagonal_sum(r: Matrix) -> Int { r[0][0] + r[1][1] + r[2][2] }
 
 // The trace of the adjugate.
@@ -31,7 +25,7 @@ proof fn recurrence(r: Matrix, n: Int, i: Axis, j: Axis) {
   claim power(r, n + 3, i, j)
       == diagonal_sum(r) * power(r, n + 2, i, j)
         - minor_sum(r) * power(r, n + 1, i, j)
-        + hand_of(r) * power(r, n, i, j) by {
+        + volume_of(r) * power(r, n, i, j) by {
     cases i
     unfold power(r, n + 3, i, j) 3
   }
@@ -59,7 +53,7 @@ proof fn period_carries_on(r: Matrix, n: Int, more: Int, i: Axis, j: Axis) {
   period_carries_on(r, n, more - 1, 2, j)
 }
 
-spec fn volume(r: Matrix, n: Int) -> Int {
+spec fn power_volume(r: Matrix, n: Int) -> Int {
   power(r, n, 0, 0) * (
     power(r, n, 1, 1) * power(r, n, 2, 2) - power(r, n, 1, 2) * power(r, n, 2, 1)
   )
@@ -74,10 +68,10 @@ spec fn volume(r: Matrix, n: Int) -> Int {
 proof fn period_keeps_volume(r: Matrix, n: Int) {
   require n >= 1, is_identity_after(r, n)
 
-  claim hand_of(r).abs() == 1
+  claim volume_of(r).abs() == 1
 
-  prove volume(r, n) == hand_of(r) * volume(r, n - 1)
-  prove volume(r, n) == 1
+  prove power_volume(r, n) == volume_of(r) * power_volume(r, n - 1)
+  prove power_volume(r, n) == 1
 }
 
 // Whether these are the coefficients of a turn by 120, 90 or 60 degrees.
@@ -132,7 +126,7 @@ proof fn square_is_positive(x: Int) { claim x == 0 or x * x > 0 }
 spec fn drift_at(r: Matrix, n: Int, i: Axis, j: Axis) -> Int {
   opaque
 
-  hand = hand_of(r)
+  hand = volume_of(r)
   drift(
     hand * diagonal_sum(r),
     minor_sum(r),
@@ -144,20 +138,20 @@ spec fn drift_at(r: Matrix, n: Int, i: Axis, j: Axis) -> Int {
 
 proof fn powers_drift(r: Matrix, n: Int, i: Axis, j: Axis) {
   require n >= 0,
-    hand_of(r).abs() == 1,
-    not is_plain_turn(hand_of(r) * diagonal_sum(r), minor_sum(r))
+    volume_of(r).abs() == 1,
+    not is_plain_turn(volume_of(r) * diagonal_sum(r), minor_sum(r))
 
   claim drift_at(r, n, i, j) <= drift_at(r, n + 1, i, j)
   claim drift_at(r, n, i, j) < drift_at(r, n + 1, i, j)
     or is_steady(
-      hand_of(r) * diagonal_sum(r),
+      volume_of(r) * diagonal_sum(r),
       minor_sum(r),
-      hand_of(r) * power(r, n + 1, i, j),
+      volume_of(r) * power(r, n + 1, i, j),
       power(r, n + 2, i, j),
-      hand_of(r) * power(r, n + 3, i, j),
+      volume_of(r) * power(r, n + 3, i, j),
     )
 
-  (hand, minors) = (hand_of(r), minor_sum(r))
+  (hand, minors) = (volume_of(r), minor_sum(r))
   turn = hand * diagonal_sum(r)
   (a, b, c, d) =
     (power(r, n, i, j), power(r, n + 1, i, j), power(r, n + 2, i, j), power(r, n + 3, i, j))
@@ -178,8 +172,8 @@ proof fn without_inversion(hand: Int, sum: Int, minors: Int, a: Int, b: Int, c: 
 
 proof fn drift_never_falls(r: Matrix, n: Int, i: Axis, j: Axis) {
   require n >= 0,
-    hand_of(r).abs() == 1,
-    not is_plain_turn(hand_of(r) * diagonal_sum(r), minor_sum(r))
+    volume_of(r).abs() == 1,
+    not is_plain_turn(volume_of(r) * diagonal_sum(r), minor_sum(r))
   decreases n
 
   claim drift_at(r, 0, i, j) <= drift_at(r, n, i, j)
@@ -192,14 +186,14 @@ proof fn drift_never_falls(r: Matrix, n: Int, i: Axis, j: Axis) {
 // After a whole period the drift is what it was at first, so its last step didn't rise.
 proof fn period_is_steady(r: Matrix, n: Int, i: Axis, j: Axis) {
   require n >= 1, is_identity_after(r, n)
-  require hand_of(r).abs() == 1, not is_plain_turn(hand_of(r) * diagonal_sum(r), minor_sum(r))
+  require volume_of(r).abs() == 1, not is_plain_turn(volume_of(r) * diagonal_sum(r), minor_sum(r))
 
   claim is_steady(
-    hand_of(r) * diagonal_sum(r),
+    volume_of(r) * diagonal_sum(r),
     minor_sum(r),
-    hand_of(r) * power(r, 0, i, j),
+    volume_of(r) * power(r, 0, i, j),
     power(r, 1, i, j),
-    hand_of(r) * power(r, 2, i, j),
+    volume_of(r) * power(r, 2, i, j),
   )
 
   period_carries_on(r, n, 1, i, j)
@@ -210,8 +204,8 @@ proof fn period_is_steady(r: Matrix, n: Int, i: Axis, j: Axis) {
 }
 
 spec fn is_crystallographic(r: Matrix) -> Bool {
-  (turn, minors) = (hand_of(r) * diagonal_sum(r), minor_sum(r))
-  hand_of(r).abs() == 1
+  (turn, minors) = (volume_of(r) * diagonal_sum(r), minor_sum(r))
+  volume_of(r).abs() == 1
     and turn == minors
     and (0 <= turn <= 2 or ((turn == -1 or turn == 3) and is_identity_after(r, 2)))
 }
@@ -222,7 +216,7 @@ proof fn period_is_crystallographic(r: Matrix, n: Int) {
   claim is_crystallographic(r)
 
   period_keeps_volume(r, n)
-  (hand, minors) = (hand_of(r), minor_sum(r))
+  (hand, minors) = (volume_of(r), minor_sum(r))
   turn = hand * diagonal_sum(r)
   if is_plain_turn(turn, minors) { return }
   prove every i: Axis {
@@ -255,7 +249,7 @@ proof fn twelve_is_a_period(r: Matrix, i: Axis, j: Axis) {
   }
 
   terms = range_list(0, 13).map(n => power(r, n, i, j))
-  (hand, turn) = (hand_of(r), minor_sum(r))
+  (hand, turn) = (volume_of(r), minor_sum(r))
   prove diagonal_sum(r) == hand * turn
   prove every n in 0..10 {
     terms[n + 3] == hand * turn * terms[n + 2] - turn * terms[n + 1] + hand * terms[n]
