@@ -24,7 +24,9 @@ pub type Crystal {
   reduction: Basis,
   atoms: List<SettledAtom>,
 }
-  // The reduced edges have the same hand as the cell's own.
+  // The reduced edges span the crystal's own lattice, and have the same hand as the cell's.
+  claim @reduction.is_same_lattice(@group.translations())
+  claim @reduction.denominator == @group.translations().size
   claim matrix.volume_of(@reduction.edges) > 0
 
 type SettledAtom { label: Text, point: Point, moved: F64 }
@@ -252,6 +254,7 @@ spec fn Site.is_image(self, op: Operation, point: Point) -> Bool {
 // Returns the Niggli cell of the lattice that the cell's edges and the group's centering span.
 export fn Crystal.reduced_cell(self) -> ReducedCell {
   claim result.given_edges == @reduction.inverse and matrix.volume_of(result.given_edges) > 0
+  claim result.lattice_points == @group.translations().size
 
   proof basis.inverse_keeps_hand(@reduction)
   denominator = @reduction.denominator

@@ -78,6 +78,33 @@ spec fn turn_alike(edges: Matrix, r: Matrix, carried: Matrix) -> Bool {
   }
 }
 
+// Whether the new edges span just the lattice that has these points in the old cell: each point is
+// a whole number of new edges from the origin, and each new edge ends on one of the points.
+pub spec fn Basis.is_same_lattice(self, points: [Point]) -> Bool {
+  (every point in points { @is_same_place(point, [0, 0, 0]) }) and every edge in @edges {
+    any point in points {
+      every i in 0..3 {
+        edge[i].floor_mod(@denominator) * steps_per_edge == point[i] * @denominator
+      }
+    }
+  }
+}
+
+pub fn Basis.spans(self, points: [Point]) -> Bool {
+  claim if result { @is_same_lattice(points) }
+
+  for point in points {
+    if @carry_point(point) != [0, 0, 0] { return false }
+  }
+
+  for edge in @edges {
+    end = matrix.scaled(matrix.map(edge, n => n.floor_mod(@denominator)), steps_per_edge)
+    if not points.any(point => matrix.scaled(point, @denominator) == end) { return false }
+  }
+
+  true
+}
+
 // Returns the same place in terms of the new edges. The origin stays where it is.
 pub fn Basis.carry_point(self, point: Point) -> Point {
   claim @is_same_place(point, result)
@@ -109,6 +136,7 @@ spec fn Basis.comes_from(self, operations: [Operation], carried: Operation) -> B
 // Returns the same group in terms of the new edges, which have to be primitive.
 pub fn Basis.carry_group(self, symmetry: Group) -> Group {
   claim @is_same_symmetry(symmetry.operations, result.operations)
+  claim result.translations() == [[0, 0, 0]]
 
   // Operations that differ only by centering become one.
   all = symmetry.operations.map(op => @carry_operation(op))

@@ -25,3 +25,12 @@ test "a basis knows the old edges in terms of the new" {
   face_centered = Basis.new([[0, 2, 2], [2, 0, 2], [2, 2, 0]], 4)
   expect face_centered.inverse == [[-1, 1, 1], [1, -1, 1], [1, 1, -1]]
 }
+
+test "a basis spans its own lattice, and neither a finer nor a coarser one" {
+  half = steps_per_edge / 2
+  face_centered = Basis.new([[0, 2, 2], [2, 0, 2], [2, 2, 0]], 4)
+  points: List<Point> = [[0, 0, 0], [0, half, half], [half, 0, half], [half, half, 0]]
+  expect face_centered.spans(points)
+  expect not face_centered.spans(points + [[half, half, half]])
+  expect not face_centered.spans(points[..3])
+}

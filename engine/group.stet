@@ -90,6 +90,7 @@ pub fn close(generators: [Operation], max_lattice_points: Int) -> Group fails Re
   }
 
   claim if succeeds { is_generated(result.operations, generators) }
+  claim if succeeds { result.translations().size <= max(max_lattice_points, 1) }
   claim if fails refusal {
     refusal is :endless_generator(_)
         | :endless_product(_, _, _)
@@ -110,11 +111,13 @@ pub fn close(generators: [Operation], max_lattice_points: Int) -> Group fails Re
   proof order.identity_is_periodic()
   while done < operations.size {
     invariant 0 <= done <= operations.size and is_sound(operations, seen, generators)
-    invariant is_expanded(operations, done, generators) and is_tally(shift_counts, operations)
+    invariant is_expanded(operations, done, generators)
+      and is_tally(shift_counts, operations, max_lattice_points)
 
     for at, generator in generators {
       invariant done < operations.size and is_sound(operations, seen, generators)
-      invariant is_expanded(operations, done, generators) and is_tally(shift_counts, operations)
+      invariant is_expanded(operations, done, generators)
+        and is_tally(shift_counts, operations, max_lattice_points)
       invariant every g in 0..at { has_product(operations, operations[done], generators[g]) }
 
       prove is_product_of(operations[done], generators)
@@ -146,6 +149,7 @@ pub fn close(generators: [Operation], max_lattice_points: Int) -> Group fails Re
     is_closed_at(operations, generators, first, j)
   }
 
+  proof tally_limits_translations(shift_counts, operations, max_lattice_points)
   Group { operations }
 }
 
@@ -172,7 +176,13 @@ fn finite_product(first: Operation, second: Operation) -> Operation fails Refusa
 
 // Returns the pure translations, including zero.
 pub fn Group.lattice_points(self) -> List<operation.Point> {
+  claim result == @translations()
+
   @operations.filter(op => op.is_translation()).map(op => op.shift)
+}
+
+pub spec fn Group.translations(self) -> [operation.Point] {
+  @operations.filter(op => op.rotation == matrix.identity).map(op => op.shift)
 }
 
 // Returns the point group.
@@ -185,9 +195,11 @@ spec fn is_sound(operations: [Operation], seen: Set<Operation>, generators: [Ope
     and every op: Operation { seen.has(op) == operations.has(op) }
 }
 
-spec fn is_tally(counts: Map<Matrix, Int>, operations: [Operation]) -> Bool {
+// Whether these are the numbers of operations with each rotation, and are within the limit.
+spec fn is_tally(counts: Map<Matrix, Int>, operations: [Operation], limit: Int) -> Bool {
   every rotation: Matrix {
-    (counts.get(rotation) else 0) == operations.count(op => op.rotation == rotation)
+    count = counts.get(rotation) else 0
+    count == operations.count(op => op.rotation == rotation) and count <= max(limit, 1)
   }
 }
 
@@ -211,6 +223,15 @@ proof fn one_more_product(
     product.is_product(operations[i], generators[g])
 
   claim are_products(operations + [product], generators)
+}
+
+proof fn tally_limits_translations(counts: Map<Matrix, Int>, operations: [Operation], limit: Int) {
+  require is_tally(counts, operations, limit)
+
+  claim operations.filter(op => op.rotation == matrix.identity).size <= max(limit, 1)
+
+  prove (counts.get(matrix.identity) else 0)
+    == operations.count(op => op.rotation == matrix.identity)
 }
 
 proof fn has_generator(operations: [Operation], generators: [Operation], generator: Operation) {

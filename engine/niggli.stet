@@ -21,6 +21,7 @@ pub fn reduce(lattice_points: [Point], metric: Metric) -> Basis fails Refusal {
     matrix.volume_of(result.edges) > 0 and result.denominator == lattice_points.size
   }
 
+  claim if succeeds { result.is_same_lattice(lattice_points) }
   claim if fails refusal { refusal is :too_skewed }
 
   shortest = basis.shortened(primitive_edges(lattice_points), metric)
@@ -39,7 +40,11 @@ pub fn reduce(lattice_points: [Point], metric: Metric) -> Basis fails Refusal {
   given = matrix.diagonal(lattice_points.size)
   best = choices.min_by(choice => difference(choice.edges, given))
     else panic("some choice of signs makes the angles all acute or none")
-  Basis.new(best.edges, lattice_points.size)
+  reduction = Basis.new(best.edges, lattice_points.size)
+
+  // The search isn't proved to keep the lattice, so its answer is checked.
+  if not reduction.spans(lattice_points) { panic("the reduced edges span another lattice") }
+  reduction
 }
 
 // The products are b·c, a·c and a·b.
