@@ -78,18 +78,18 @@ pub fn Ruler.new(metric: Metric, edges: Matrix) -> Ruler fails Refusal {
 // 8).
 pub const min_repeat_per_merge_distance = 3.0
 
+// Returns the short way from one point to another, in steps along the shortest edges.
 fn Ruler.offset(self, from: Point, to: Point) -> Vector {
   direct = matrix.add(to, matrix.scaled(from, -1))
   along_short_edges = matrix.row_times(direct, @short_edges.inverse)
   half = steps_per_edge / 2
-  nearest = matrix.map(along_short_edges, steps => (steps + half).floor_mod(steps_per_edge) - half)
-  matrix.row_times(nearest, @short_edges.edges)
+  matrix.map(along_short_edges, steps => (steps + half).floor_mod(steps_per_edge) - half)
 }
 
 // Returns the distance between two points that are near one another, in ångströms. For others it
 // may be too large.
 pub fn Ruler.distance(self, from: Point, to: Point) -> F64 {
-  @metric.length(@offset(from, to)) / F64(steps_per_edge)
+  @metric.length(matrix.row_times(@offset(from, to), @short_edges.edges)) / F64(steps_per_edge)
 }
 
 // Returns the place for an atom, where each of its images is either the atom itself or further away
@@ -120,14 +120,8 @@ pub fn settle(typed: Point, symmetry: Group, ruler: Ruler, merge_distance: F64) 
 
     if near.all(op => op.apply(point) == point) { return point }
 
-    // A group with a second lattice point has a translation, which fixes nothing.
-    site_group = group.close(near, 1) catch refusal {
-      if refusal is :too_many_lattice_points(_) { return none }
-      panic("a subgroup of a closed group didn't close")
-    }
-
-    point = center_of_images(typed, site_group.operations, ruler)
-    if site_group.operations.any(op => op.apply(point) != point) { return none }
+    point = try center_of_images(typed, point, near, ruler)
+    if near.any(op => op.apply(point) != point) { panic("a center is fixed by its operations") }
     prove every op in near { op.apply(point) == point }
   }
 }
@@ -167,13 +161,32 @@ pub spec fn is_settled(
     and (place == typed or not is_clear(typed, operations, ruler, merge_distance))
 }
 
-fn center_of_images(typed: Point, operations: [Operation], ruler: Ruler) -> Point {
-  var total = [0, 0, 0]
-  for op in operations {
-    total = matrix.add(total, ruler.offset(typed, op.apply(typed)))
+// The most operations that can fix one point.
+const max_site_order = 48
+
+// Returns the mean of the typed point's images under these operations, which all nearly fix
+// `point`, and their products. That's none if the images wander off, as they do when the operations
+// have no point in common.
+//
+// The images are followed one short step at a time, and aren't brought back into the cell. The far
+// side of a ring of them can be more than half a cell away.
+fn center_of_images(typed: Point, point: Point, near: [Operation], ruler: Ruler) -> Point? {
+  moves = near.map(
+    op => (ruler.short_edges.carry_operation(op).rotation, ruler.offset(point, op.apply(point)))
+  )
+  var images: List<Vector> = [ruler.offset(point, typed)], total = [0, 0, 0], done = 0
+  while done < images.size {
+    for (rotation, shift) in moves {
+      images.push_unique(matrix.add(matrix.times_column(rotation, images[done]), shift))
+    }
+
+    if images.size > max_site_order { return none }
+    total = matrix.add(total, images[done])
+    done += 1
   }
 
-  operation.wrapped(matrix.add(typed, matrix.divided_vector(total, operations.size)))
+  mean = matrix.divided_vector(total, images.size)
+  operation.wrapped(matrix.add(point, matrix.row_times(mean, ruler.short_edges.edges)))
 }
 
 // One copy of a point, and the first operation that puts it there.

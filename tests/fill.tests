@@ -68,6 +68,28 @@ test "a ring of copies merges whole, though only its neighbors are within the di
   expect orbit.sites.map(site => site.position) == [[0.0, 0.0, 0.3]]
 }
 
+test "a ring that's wider than half a small cell merges too" {
+  beryllium = cell_of(2.29, 2.29, 3.58, gamma: 120.0)
+  orbit = orbit_of(beryllium, "x-y,x,z; y,x,z", [0.807, 0.737, 0.144])
+  expect orbit.sites.map(site => site.position) == [[0.0, 0.0, 0.144]]
+}
+
+// With edges of 2 Å, any mirrors that one atom is near do meet.
+test "no atom is refused among the mirrors of a small cell" {
+  (gamma, generators) = each((90.0, "-y,x,z; z,x,y; -x,-y,-z"), (120.0, "x-y,x,z; y,x,z; x,y,-z"))
+  atoms = List.filled_by(17 * 17 * 17, n => Atom {
+    label: "X",
+    position: [F64(n / 289) / 34.0, F64(n / 17 % 17) / 34.0, F64(n % 17) / 34.0],
+  })
+
+  expect Crystal.new(
+    cell_of(2.0, 2.0, 2.0, gamma: gamma),
+    texts(generators),
+    atoms,
+    Options {},
+  ) succeeds
+}
+
 test "nearness is measured the short way round in a slanted cell" {
   // b - 300a is 6 Å long, and at right angles to a.
   cell = cell_of(5.0, 1500.0.hypot(6.0), 7.0, gamma: 6.0.atan2(1500.0).to_degrees())
