@@ -34,6 +34,20 @@ test "a cell that's typed with rounding fits, and the tolerances can be changed"
   expect grown(cell_of(5.0, 6.0, 7.0, 90.1), "-x,y,-z", Options { angle_tolerance: 0.3 }) succeeds
 }
 
+test "the default tolerances are a thousandth of a length and a tenth of a degree" {
+  expect grown(cell_of(10.0, 10.0099, 7.0), "-y,x,z") succeeds
+  expect grown(cell_of(10.0, 10.0101, 7.0), "-y,x,z") fails :misfit(_, _)
+
+  // The axis changes the angle by twice its distance from 90°.
+  expect grown(cell_of(5.0, 6.0, 7.0, 90.049), "-x,y,-z") succeeds
+  expect grown(cell_of(5.0, 6.0, 7.0, 90.051), "-x,y,-z") fails :misfit(_, _)
+}
+
+test "the cell comes back as it was given, with its misfit" {
+  cell = cell_of(5.431, 5.43, 5.432, 90.01, 89.99)
+  expect grown(cell, Sample.fm_3m.generators).cell() == cell
+}
+
 test "a product that doesn't fit is refused, though each generator fits" {
   cell = cell_of(10.0, 10.008, 10.016)
   expect grown(cell, each("y,x,z", "x,z,y")) succeeds

@@ -61,11 +61,12 @@ pub spec fn is_forced(hkl: Reflection, operations: [Operation]) -> Bool {
 }
 
 // Whether an absence names one of these operations, and that one does force it. It has to blame
-// centering if any pure translation forces it.
+// centering if any pure translation forces it, and a glide plane only if the hand changes.
 pub spec fn Absence.is_justified(self, operations: [Operation]) -> Bool {
   operations.has(@operation)
     and is_forced_by(@operation, @reflection)
     and (@cause == :centering) == (@operation.rotation == matrix.identity)
+    and (@cause == :glide_plane) == (matrix.volume_of(@operation.rotation) <= 0)
     and (@cause == :centering or every op in operations {
       op.rotation != matrix.identity or not is_forced_by(op, @reflection)
     })

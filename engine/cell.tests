@@ -21,6 +21,13 @@ test "angles that enclose no volume are refused" {
   expect Metric.of(Cell { ..cube, alpha, beta, gamma }) fails :no_volume
 }
 
+test "the limits on edges and on flatness are where the notes put them" {
+  expect Metric.of(Cell { ..cube, a: each(1e-6, 1e6) }) succeeds
+  expect Metric.of(Cell { ..cube, a: each(0.99e-6, 1.01e6) }) fails :bad_edge("a", _)
+  expect Metric.of(Cell { ..cube, gamma: 1.1e-6.to_degrees() }) succeeds
+  expect Metric.of(Cell { ..cube, gamma: 0.9e-6.to_degrees() }) fails :no_volume
+}
+
 test "averaging evens out the edges that a rotation swaps" {
   swap = [[0, 1, 0], [1, 0, 0], [0, 0, 1]]
   metric = Metric.of(Cell { ..cube, a: 1.0, b: 7.0 }).averaged_over([matrix.identity, swap])

@@ -98,3 +98,8 @@ test "centering and supercells reduce to a primitive cell" {
 test "a needle of a cell keeps its right angles" {
   expect has_shape(reduced(cell_of(1e6, 2.0, 3.0)), cell_of(2.0, 3.0, 1e6))
 }
+
+test "edges count as equal just when their squares are within a hundred-thousandth" {
+  expect reduced(cell_of(1.000009.sqrt(), 1.0, 3.0)).b == 1.0
+  expect reduced(cell_of(1.000011.sqrt(), 1.0, 3.0)).a == 1.0
+}

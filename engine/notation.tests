@@ -50,6 +50,13 @@ test "every denominator up to 16 is exact" {
   expect parse("x+1/{denominator}, y, z").shift[0] * denominator == steps_per_edge
 }
 
+test "each twelfth is known by its decimals, whether they're rounded or cut short" {
+  (twelfths, places) = (each(1..12), each(2..7))
+  decimals = (F64(twelfths) / 12.0).to_fixed(9)
+  typed = each((F64(twelfths) / 12.0).to_fixed(places), copy decimals[..places + 2])
+  expect parse("x+{typed}, y, z").shift[0] * 12 == twelfths * steps_per_edge
+}
+
 test "what's written reads back the same" (entries: [i16; 9], shifts: [u8; 3]) {
   var rotation = matrix.identity, shift = [0, 0, 0]
   for at, entry in entries { rotation[at / 3][at % 3] = entry }

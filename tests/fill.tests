@@ -128,3 +128,17 @@ test "an atom that overlaps its copies around a screw axis is refused" {
     0.0, 0.0, 0.0,
   ]) fails :no_common_site(0, "X")
 }
+
+test "a lattice is too fine just when it repeats within three merge distances" {
+  expect orbit_of(cell_of(5.0, 0.901, 7.0), "", [0.1, 0.2, 0.3]) succeeds
+  expect orbit_of(cell_of(5.0, 0.899, 7.0), "", [0.1, 0.2, 0.3]) fails :lattice_too_fine(_)
+}
+
+test "a refusal names the atom at fault, and not one before or after it" {
+  cell = cell_of(5.0, 5.0, 1.5, gamma: 120.0)
+  (good, screw) = (Atom { label: "good", position: [0.3, 0.1, 0.0] }, texts("x-y,x,z+1/6"))
+  on_axis = Atom { label: "bad", position: [0.0, 0.0, 0.0] }
+  nowhere = Atom { label: "bad", position: [0.0, 0.0, F64.nan()] }
+  expect Crystal.new(cell, screw, [good, on_axis, good], Options {}) fails :no_common_site(1, "bad")
+  expect Crystal.new(cell, screw, [good, nowhere, good], Options {}) fails :bad_position(1, "bad")
+}

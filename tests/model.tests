@@ -97,11 +97,22 @@ fn signed(whole: F64, suffix: Str) -> Text {
   "{if whole < 0.0 { "-" } else { "+" }}{whole.abs().to_fixed(0)}{suffix}"
 }
 
-fn Setting.grown(self, positions: [Triple], options: Options = Options {}) -> Crystal {
+fn Setting.generators(self) -> List<Text> {
   all = closed(@sample.generators).operations
-  generators = @picks.map(pick => @written(all[pick % all.size]))
-  cell = shape(map3(@edges(), edge => along(cartesian_edges(@sample.cell()), edge)))
-  Crystal.new(cell, generators, positions.map(position => Atom { label: "X", position }), options)
+  @picks.map(pick => @written(all[pick % all.size]))
+}
+
+// Returns this setting's cell, given the sample's own edges in ångströms.
+fn Setting.cell(self, own: Rows) -> Cell { shape(map3(@edges(), edge => along(own, edge))) }
+
+fn Setting.grown(self, positions: [Triple], options: Options = Options {}) -> Crystal {
+  cell = @cell(cartesian_edges(@sample.cell()))
+  Crystal.new(
+    cell,
+    @generators(),
+    positions.map(position => Atom { label: "X", position }),
+    options,
+  )
 }
 
 // Returns the distance in ångströms between two places, trying each nearby cell of the sample's.
@@ -130,6 +141,34 @@ fn distinct_images(crystal: Crystal, x: Triple) -> List<Triple> {
 fn random_positions(seed: u32, count: Size) -> List<Triple> {
   var rng = random.new(seed)
   List.filled_by(count, _ => [rng.float(), rng.float(), rng.float()])
+}
+
+// Returns how far an operation is from a rigid motion, as the most that it changes a dot product of
+// the Cartesian axes.
+fn strain(op: Operation, edges: Rows) -> F64 {
+  axes: Rows = [[1.0, 0.0, 0.0], [0.0, 1.0, 0.0], [0.0, 0.0, 1.0]]
+  images =
+    axes.map(axis => along(edges, minus(image(op, coordinates(edges, axis)), image(op, [0.0; 3]))))
+  List.filled_by(9, n => (dot(images[n / 3], images[n % 3]) - axes[n / 3][n % 3]).abs()).max()
+    else panic("there are nine")
+}
+
+test "a rigid group is accepted and a straining one is refused, however slanted the edges are" (
+  setting: Setting,
+  seed: u32,
+) {
+  [x, y, z, [size, _, _]] = random_positions(seed, 4) else panic("there are four")
+  errors = [x, y, z].map(error => map3(error, e => (e - 0.5) * 10.0.pow(-4.0 * size)))
+  own = map3([0, 1, 2], i => plus(cartesian_edges(setting.sample.cell())[i], errors[i]))
+  edges = map3(setting.edges(), edge => along(own, edge))
+  worst = setting.grown([]).operations().map(op => strain(op, edges)).max()
+    else panic("there's the identity")
+  _ = Crystal.new(setting.cell(own), setting.generators(), [], Options {}) catch refusal {
+    expect refusal is :misfit(op, _) and strain(op, edges) > 0.0005
+    return
+  }
+
+  expect worst < 0.01
 }
 
 test "an atom that's typed with rounding has the sites of the exact one" (
@@ -184,6 +223,24 @@ test "a reflection is listed exactly when the filled cell's waves cancel" (
   }
 }
 
+fn cancels(op: Operation, reflection: [Int; 3]) -> Bool {
+  random_positions(1, 3).all(x => {
+    turns = dot(floats(reflection), minus(image(op, x), x))
+    from_origin = dot(floats(reflection), image(op, [0.0; 3]))
+    turns.is_near(from_origin, 1e-7) and not turns.is_near(turns.round(), 1e-7)
+  })
+}
+
+test "the earliest centering is blamed, or else the earliest operation" (setting: Setting) {
+  crystal = setting.grown([])
+  operations = crystal.operations()
+  for absence in crystal.absences([2, 2, 2]) {
+    guilty = operations.filter(op => cancels(op, absence.reflection))
+    centering = guilty.filter(op => op.rotation == [[1, 0, 0], [0, 1, 0], [0, 0, 1]])
+    expect absence.operation == (centering + guilty)[0]
+  }
+}
+
 // The spacings are worked out on the sample's own edges, where no index within reach is above 5.
 test "a list by resolution has every absence within it, however slanted the edges are" (
   setting: Setting,
@@ -231,6 +288,7 @@ test "the reduced cell holds the same crystal" (setting: Setting, seed: u32) {
   // Each of its atoms stands for one at every lattice point, and no atom is left over.
   for at, orbit in reduced.fill() {
     given = crystal.fill()[at].sites.map(site => coordinates(found.edges, site.position))
+    expect orbit.moved == crystal.fill()[at].moved
     expect given.size == orbit.sites.size * centering.size
     expect orbit.sites.all(
       site => given.count(x => is_same_place(x, site.position)) == centering.size

@@ -86,3 +86,19 @@ fn the_reduced_crystal_outlives_the_one_that_it_came_from() {
     assert!((reduced.cell().unwrap().alpha - 60.0).abs() < 1e-9);
     assert!(reduced.fill().unwrap().iter().all(|orbit| orbit.sites.len() == 1));
 }
+
+#[test]
+fn threads_that_share_a_crystal_get_the_same_answers() {
+    let generators = ["-y,x,z", "z,x,y", "-x,-y,-z", "x,y+1/2,z+1/2"];
+    let salt = grow(boxed(5.64, 5.64, 5.64), &generators, &[[0.0; 3], [0.5; 3]]).unwrap();
+    let answers = || {
+        let reduced = salt.reduced().unwrap();
+        (salt.fill().unwrap(), reduced.fill().unwrap(), salt.absences(&[4; 3]).unwrap())
+    };
+    let alone = answers();
+    std::thread::scope(|scope| {
+        for _ in 0..4 {
+            scope.spawn(|| (0..20).for_each(|_| assert_eq!(answers(), alone)));
+        }
+    });
+}
