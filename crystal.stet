@@ -139,6 +139,10 @@ export fn Crystal.new(cell: Cell, generators: [Text], atoms: [Atom], options: Op
 }
 
 fn parse_all(texts: [Text]) -> List<Operation> fails Refusal {
+  claim if succeeds {
+    result.size == texts.size and every at, text in texts { result[at] == parse_operation(text) }
+  }
+
   claim if fails refusal { refusal is :unreadable(_, _) }
 
   texts.map(text => parse_operation(text))
@@ -193,7 +197,11 @@ export fn Crystal.cell(self) -> Cell { @cell }
 
 // Returns every operation of the group, centering included. The identity comes first, and then the
 // generators.
-export fn Crystal.operations(self) -> List<Operation> { @group.operations }
+export fn Crystal.operations(self) -> List<Operation> {
+  claim result == @group.operations
+
+  @group.operations
+}
 
 // Returns the whole cell's contents, as an orbit for each unique atom, in the order that they were
 // given.

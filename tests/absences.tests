@@ -70,13 +70,14 @@ fn explained(sample: Sample, reflection: [Int; 3]) -> Text {
 }
 
 test explained {
-  :p21_c, [0, 1, 0]  => "screw_axis -x, y+1/2, -z+1/2"
-  :p21_c, [2, 0, -1] => "glide_plane x, -y+1/2, z+1/2"
-  :p21_c, [0, 0, 0]  => "allowed"
-  :c2_m, [0, 1, 0]   => "centering x+1/2, y+1/2, z"
+  :p21_c, [0, 1, 0]   => "screw_axis -x, y+1/2, -z+1/2"
+  :p21_c, [2, 0, -1]  => "glide_plane x, -y+1/2, z+1/2"
+  :p21_c, [0, 0, 0]   => "allowed"
+  :p42_mnm, [0, 0, 1] => "screw_axis -y+1/2, x+1/2, z+1/2"
+  :c2_m, [0, 1, 0]    => "centering x+1/2, y+1/2, z"
 
   // Diamond's 222 is weak because of where its atoms are, and not because of its symmetry.
-  :fd_3m, [2, 2, 2]  => "allowed"
+  :fd_3m, [2, 2, 2]   => "allowed"
 }
 
 test "a centered mirror isn't blamed as a glide plane" {
