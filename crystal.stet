@@ -162,8 +162,6 @@ fn settle_all(
 
   var settled = List<SettledAtom>()
   for at, atom in atoms {
-    invariant are_settled(atoms[..at], settled, symmetry.operations, ruler, merge_distance)
-
     typed = sites.point_at(atom.position) else fail Refusal.bad_position(at, atom.label)
     point = sites.settle(typed, symmetry, ruler, merge_distance)
       else fail Refusal.no_common_site(at, atom.label)

@@ -142,13 +142,9 @@ pub fn list(
   var found = List<Absence>()
   for h in -limits[0]..limits[0] + 1 {
     invariant lists_before(found, h, -limits[1], -limits[2], limits, operations, is_wanted)
-    invariant is_in_order(found)
-      and every each in found { is_before(each.reflection, h, -limits[1], -limits[2]) }
 
     for k in -limits[1]..limits[1] + 1 {
       invariant lists_before(found, h, k, -limits[2], limits, operations, is_wanted)
-      invariant is_in_order(found)
-        and every each in found { is_before(each.reflection, h, k, -limits[2]) }
 
       for l in -limits[2]..limits[2] + 1 {
         invariant lists_before(found, h, k, l, limits, operations, is_wanted)

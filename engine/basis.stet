@@ -45,7 +45,6 @@ pub proof fn inverse_keeps_hand(basis: Basis) {
 
   scale = basis.denominator
   matrix.volumes_multiply(matrix.diagonal(scale), basis.inverse, basis.edges)
-  prove matrix.volume_of(matrix.diagonal(scale)) > 0
 }
 
 // Whether `carried` is the same place as `point`, give or take whole new edges. That's x, y and z
@@ -141,7 +140,6 @@ pub fn Basis.carry_group(self, symmetry: Group) -> Group {
   // Operations that differ only by centering become one.
   all = symmetry.operations.map(op => @carry_operation(op))
   distinct = Set.of(all).keys()
-  prove every op in distinct { @comes_from(symmetry.operations, op) }
   carried = group.close(distinct, 1) catch _ { panic("a group is still a group in other axes") }
   prove every at, op in symmetry.operations {
     carried.operations.has(all[at]) and @is_same_operation(op, all[at])

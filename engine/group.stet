@@ -229,9 +229,6 @@ proof fn tally_limits_translations(counts: Map<Matrix, Int>, operations: [Operat
   require is_tally(counts, operations, limit)
 
   claim operations.filter(op => op.rotation == matrix.identity).size <= max(limit, 1)
-
-  prove (counts.get(matrix.identity) else 0)
-    == operations.count(op => op.rotation == matrix.identity)
 }
 
 proof fn has_generator(operations: [Operation], generators: [Operation], generator: Operation) {

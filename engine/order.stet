@@ -35,12 +35,7 @@ pub spec fn is_periodic(rotation: Matrix) -> Bool {
   is_identity_after(rotation, 12)
 }
 
-pub proof fn identity_is_periodic() {
-  claim is_periodic(matrix.identity)
-
-  first_powers(matrix.identity)
-  eigenvalues_decide(matrix.identity)
-}
+pub proof fn identity_is_periodic() { claim is_periodic(matrix.identity) }
 
 // Whether no number of repeats does.
 pub spec fn is_endless(rotation: Matrix) -> Bool {

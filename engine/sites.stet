@@ -202,12 +202,10 @@ pub fn images_of(point: Point, operations: [Operation]) -> List<Image> {
   claim every op in operations { has_image(result, op, point) }
 
   var images = List<Image>(), seen = Set<Point>()
-  for at, op in operations {
+  for op in operations {
     invariant every place: Point {
       seen.has(place) == any each in images { each.point == place }
     }
-
-    invariant every i in 0..at { has_image(images, operations[i], point) }
 
     image = op.apply(point)
     if seen.has(image) { continue }

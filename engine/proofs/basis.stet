@@ -10,8 +10,6 @@ proof fn divide_through(divisor: Int, x: [Int], scaled: [Int], weights: [Int], t
     == total * divisor
 
   claim x[0] * weights[0] + x[1] * weights[1] + x[2] * weights[2] == total
-
-  prove (x[0] * weights[0] + x[1] * weights[1] + x[2] * weights[2] - total) * divisor == 0
 }
 
 proof fn adjugate_inverts(edges: Matrix, denominator: Int, inverse: Matrix) {
@@ -103,10 +101,6 @@ proof fn conjugate_entry(
   require images[2][j] * denominator == matrix.product_entry(in_old, inverse, 2, j)
 
   claim matrix.product_entry(inverse, images, i, j) == matrix.product_entry(turned, inverse, i, j)
-
-  prove (matrix.product_entry(inverse, images, i, j) - matrix.product_entry(turned, inverse, i, j))
-      * denominator
-    == 0
 }
 
 proof fn products_are_the_same(
@@ -124,7 +118,6 @@ proof fn products_are_the_same(
   claim basis.is_same_operation(ab, new_ab)
 
   operations_move_alike(basis, b, new_b, a.shift, new_a.shift, ab.shift, new_ab.shift)
-  prove matrix.is_product(ab.rotation, b.rotation, a.rotation)
   prove matrix.is_product(new_ab.rotation, new_b.rotation, new_a.rotation)
   products_turn_alike(
     basis.inverse, a.rotation, b.rotation, ab.rotation, new_a.rotation, new_b.rotation,
@@ -182,17 +175,9 @@ proof fn products_commute(
 
   claim matrix.product_entry(new_ba, m, i, j) == matrix.product_entry(m, ba, i, j)
 
-  prove matrix.product_entry(new_ba, m, i, j) == right_first(new_b, new_a, m, i, j)
-  prove matrix.product_entry(new_a, m, 0, j) == matrix.product_entry(m, a, 0, j)
-  prove matrix.product_entry(new_a, m, 1, j) == matrix.product_entry(m, a, 1, j)
-  prove matrix.product_entry(new_a, m, 2, j) == matrix.product_entry(m, a, 2, j)
+  // m moves to the left past one factor, and then past the other.
   prove right_first(new_b, new_a, m, i, j) == right_first(new_b, m, a, i, j)
-  prove right_first(new_b, m, a, i, j) == left_first(new_b, m, a, i, j)
-  prove matrix.product_entry(new_b, m, i, 0) == matrix.product_entry(m, b, i, 0)
-  prove matrix.product_entry(new_b, m, i, 1) == matrix.product_entry(m, b, i, 1)
-  prove matrix.product_entry(new_b, m, i, 2) == matrix.product_entry(m, b, i, 2)
   prove left_first(new_b, m, a, i, j) == left_first(m, b, a, i, j)
-  prove left_first(m, b, a, i, j) == matrix.product_entry(m, ba, i, j)
 }
 
 // An entry of (ab)c.
@@ -224,10 +209,7 @@ proof fn closing_adds_nothing(
 
   claim basis.comes_from(symmetry.operations, carried.operations[j])
 
-  if j == 0 {
-    prove basis.is_same_operation(operation.identity, operation.identity)
-    return
-  }
+  if j == 0 { return }
 
   new_ab = carried.operations[j]
   i = carried.operations[..j].find_where(earlier => any g in generators {

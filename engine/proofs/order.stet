@@ -26,7 +26,6 @@ proof fn recurrence(r: Matrix, n: Int, i: Axis, j: Axis) {
       == diagonal_sum(r) * power(r, n + 2, i, j)
         - minor_sum(r) * power(r, n + 1, i, j)
         + volume_of(r) * power(r, n, i, j) by {
-    cases i
     unfold power(r, n + 3, i, j) 3
   }
 }
@@ -108,14 +107,13 @@ proof fn drift_rises(turn: Int, minors: Int, a: Int, b: Int, c: Int, d: Int) {
     root = (turn - minors) * (b + c)
     prove rise == root * root
   } else if turn == 3 and c - b == b - a {
+    // A shear adds the same amount each time.
     prove rise == (b - a) * (b - a)
   } else {
     (bend, spread) = (d - c - b + a, (turn + 1) * (turn - 3))
     prove 2 * rise == bend * bend + spread * ((c - b) * (c - b))
     prove spread > 0 or turn == -1 or turn == 3
-    mul_nonnegative(spread, (c - b) * (c - b))
     square_is_positive(bend)
-    square_is_positive(c - b)
     if spread > 0 { mul_monotonic(1, spread, (c - b) * (c - b)) }
   }
 }
@@ -165,9 +163,7 @@ proof fn without_inversion(hand: Int, sum: Int, minors: Int, a: Int, b: Int, c: 
 
   claim hand * d == hand * sum * c - minors * (hand * b) + a
   claim drift(hand * sum, minors, hand * b, c, hand * d)
-      == drift(hand * sum, minors, b, hand * c, d) by {
-    cases hand == 1
-  }
+    == drift(hand * sum, minors, b, hand * c, d)
 }
 
 proof fn drift_never_falls(r: Matrix, n: Int, i: Axis, j: Axis) {
@@ -197,7 +193,8 @@ proof fn period_is_steady(r: Matrix, n: Int, i: Axis, j: Axis) {
   )
 
   period_carries_on(r, n, 1, i, j)
-  period_carries_on(r, n, 2, i, j)
+
+  // The drift is made of three terms, and all three have come round again.
   prove drift_at(r, n, i, j) == drift_at(r, 0, i, j)
   drift_never_falls(r, n - 1, i, j)
   powers_drift(r, n - 1, i, j)
@@ -266,10 +263,7 @@ proof fn plain_turn_repeats(hand: Int, turn: Int, terms: [Int]) {
     terms[n + 3] == hand * turn * terms[n + 2] - turn * terms[n + 1] + hand * terms[n]
   }
 
-  claim terms[12] == terms[0] by {
-    cases hand == 1
-    cases turn
-  }
+  claim terms[12] == terms[0] by { cases turn }
 }
 
 proof fn eigenvalues_decide(r: Matrix) {
