@@ -8,18 +8,19 @@ test "an operation is read as a matrix and a shift" {
 }
 
 test tidied {
-  "-x, y+1/2, -z"             => "-x, y+1/2, -z"
-  "1/2-X,+Y,1/2+Z"            => "-x+1/2, y, z+1/2"
-  "  - x + 1 / 2 ,\ty , z "   => "-x+1/2, y, z"
-  "−x, −y, −z"                => "-x, -y, -z"
-  "x-1/4, y+1, z+7/2"         => "x+3/4, y, z+1/2"
-  "-y+x, 2y, 3*z-x"           => "x-y, 2y, -x+3z"
-  "x+x, y+1/4+1/4, z+17/34"   => "2x, y+1/2, z+1/2"
-  "0, 1/2, x-x"               => "0, 1/2, 0"
-  "x+0.5, y+.25, z+1."        => "x+1/2, y+1/4, z"
-  "x+0.33, y+0.667, z+0.1666" => "x+1/3, y+2/3, z+1/6"
+  "-x, y+1/2, -z"                 => "-x, y+1/2, -z"
+  "1/2-X,+Y,1/2+Z"                => "-x+1/2, y, z+1/2"
+  "  - x + 1 / 2 ,\ty , z "       => "-x+1/2, y, z"
+  "−x, −y, −z"                    => "-x, -y, -z"
+  "x-1/4, y+1, z+7/2"             => "x+3/4, y, z+1/2"
+  "-y+x, 2y, 3*z-x"               => "x-y, 2y, -x+3z"
+  "x+x, y+1/4+1/4, z+17/34"       => "2x, y+1/2, z+1/2"
+  "0, 1/2, x-x"                   => "0, 1/2, 0"
+  "x+0.5, y+.25, z+1."            => "x+1/2, y+1/4, z"
+  "x+0.33, y+0.667, z+0.1666"     => "x+1/3, y+2/3, z+1/6"
   "x+0.333333333333333333333, y-0.0833, z+0.5000000000" => "x+1/3, y+11/12, z+1/2"
-  "x+0.3, y+0.34, z+0.123456" => "x+3/10, y+17/50, z+1929/15625"
+  "x+0.3, y+0.34, z+0.123456"     => "x+3/10, y+17/50, z+1929/15625"
+  "x+0.160, y+0.0800, z+0.420000" => "x+4/25, y+2/25, z+21/50"
 }
 
 test "what isn't an operation is refused for the right reason" {

@@ -97,6 +97,11 @@ test "nearness is measured the short way round in a slanted cell" {
   expect orbit.sites.map(site => site.position) == [[0.0, 0.0, 0.0]]
 }
 
+test "an atom on a mirror appears once when the origin's shift is written with trailing zeros" {
+  orbit = orbit_of(cell_of(50.0, 6.0, 7.0), "-x+0.160000,y,z", [0.08, 0.2, 0.3])
+  expect orbit.sites.map(site => site.position) == [[0.08, 0.2, 0.3]]
+}
+
 test "atoms that share a site both appear" {
   atoms = ["Fe", "Mg"].map(label => Atom { label, position: [0.0, 0.0, 0.0] })
   filled =
