@@ -58,6 +58,17 @@ test "each twelfth is known by its decimals, whether they're rounded or cut shor
   expect parse("x+{typed}, y, z").shift[0] * 12 == twelfths * steps_per_edge
 }
 
+test "a decimal is never read as a number that disagrees with its last place" {
+  places = each(1..7)
+  scale = 10.pow(places)
+  last_place = steps_per_edge / scale
+  for typed in 0..scale {
+    shift = parse("x+0.{typed.zero_pad(places)}, y, z").shift[0]
+    expect (shift - typed * last_place).abs() < last_place
+    expect shift == typed * last_place or (places >= 2 and shift * 12 % steps_per_edge == 0)
+  }
+}
+
 test "what's written reads back the same" (entries: [i16; 9], shifts: [u8; 3]) {
   var rotation = matrix.identity, shift = [0, 0, 0]
   for at, entry in entries { rotation[at / 3][at % 3] = entry }
