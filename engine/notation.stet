@@ -153,12 +153,12 @@ fn exact_steps(numerator: Int, denominator: Int) -> Int fails Flaw {
 
 // Returns the steps that the digits after a decimal point stand for.
 fn decimal_steps(run: Str) -> Int fails Flaw {
-  var places = run.size
-  while places > 0 and run[places - 1] == '0' { places -= 1 }
+  // Trailing zeros count as places, so 0.16 may be a sixth and 0.160 can't be.
+  places = min(run.size, exact_places)
   if places == 0 { return 0 }
 
-  leading = value_of(run[..min(places, exact_places)])
-  scale = 10.pow(min(places, exact_places))
+  leading = value_of(run[..places])
+  scale = 10.pow(places)
 
   // No decimal is exactly a third, so 0.33, 0.667 and 0.1666 are taken for what they abbreviate.
   if places >= 2 {
@@ -169,7 +169,7 @@ fn decimal_steps(run: Str) -> Int fails Flaw {
     }
   }
 
-  if places > exact_places { fail Flaw.shift_too_fine }
+  if run.skip(places, "0") < run.size { fail Flaw.shift_too_fine }
   exact_steps(leading, scale)
 }
 
