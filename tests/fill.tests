@@ -74,6 +74,19 @@ test "a ring that's wider than half a small cell merges too" {
   expect orbit.sites.map(site => site.position) == [[0.0, 0.0, 0.144]]
 }
 
+test "a long move in a small cell is measured the short way round" {
+  angle = (-1.0 / 3.0).acos().to_degrees()
+  cell = cell_of(2.73, 2.73, 2.73, angle, angle, angle)
+  options = Options { merge_distance: 0.75 }
+  orbit = orbit_of(cell, "y-x,z-x,-x; y,x,z; -x,-y,-z", [0.16, 0.51, 0.3], options)
+  expect orbit.sites.map(site => site.position) == [[0.0, 0.0, 0.0]]
+
+  // Between these edges, each cosine is -1/3.
+  squares = 0.16 * 0.16 + 0.51 * 0.51 + 0.3 * 0.3
+  products = 0.16 * 0.51 + 0.16 * 0.3 + 0.51 * 0.3
+  expect orbit.moved.is_near(2.73 * (squares - 2.0 / 3.0 * products).sqrt(), 1e-9)
+}
+
 // With edges of 2 Å, any mirrors that one atom is near do meet.
 test "no atom is refused among the mirrors of a small cell" {
   (gamma, generators) = each((90.0, "-y,x,z; z,x,y; -x,-y,-z"), (120.0, "x-y,x,z; y,x,z; x,y,-z"))
