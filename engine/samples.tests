@@ -25,6 +25,15 @@ pub table Sample | order: Int | generators: Str {
   ia_3d          | 96         | "-x+1/2,-y,z+1/2; z,x,y; y+3/4,x+1/4,-z+1/4; -x,-y,-z"
 }
 
+// The symmetry of any site is a subgroup of m-3m or of 6/mmm. The first is here on the primitive
+// axes of each cubic lattice.
+pub table Lattice | angle: F64 | gamma: F64 | subgroup_count: Int | generators: Str {
+  cubic           | 90.0       | 90.0       | 98                  | "-y,x,z; z,x,y; -x,-y,-z"
+  face_centered   | 60.0       | 60.0       | 98                  | "y,z,-x-y-z; y,x,z; -x,-y,-z"
+  body_centered   | 109.471221 | 109.471221 | 98                  | "y-x,z-x,-x; y,x,z; -x,-y,-z"
+  hexagonal       | 90.0       | 120.0      | 54                  | "x-y,x,z; y,x,z; -x,-y,-z"
+}
+
 pub fn cell_of(
   a: F64,
   b: F64,

@@ -7,7 +7,7 @@ import /crystal { Atom, Crystal }
 import /engine/cell { Cell }
 import /engine/operation { Operation, steps_per_edge }
 import /engine/options { Options }
-import /engine/samples { Sample, Slants, cell_of, closed, slanted_edges }
+import /engine/samples { Lattice, Sample, Slants, cell_of, closed, slanted_edges, texts }
 
 type Triple = [F64; 3]
 type Rows = [Triple; 3]
@@ -115,18 +115,18 @@ fn Setting.grown(self, positions: [Triple], options: Options = Options {}) -> Cr
   )
 }
 
+// Returns the shortest of the vectors that differ from this one by whole edges, which mustn't be
+// slanted.
+fn shortest_way(edges: Rows, x: Triple) -> Triple {
+  near = map3(x, d => d - d.round())
+  ways = List.filled_by(27, n => plus(near, floats([n / 9 - 1, n / 3 % 3 - 1, n % 3 - 1])))
+  ways.min_by(way => norm(along(edges, way))) else panic("there are 27")
+}
+
 // Returns the distance in ångströms between two places, trying each nearby cell of the sample's.
 fn Setting.distance(self, x: Triple, y: Triple) -> F64 {
   edges = cartesian_edges(@sample.cell())
-  near = map3(along(@edges(), minus(x, y)), d => d - d.round())
-  List
-      .filled_by(27, n => norm(along(edges, plus(near, floats([
-        n / 9 - 1,
-        n / 3 % 3 - 1,
-        n % 3 - 1,
-      ])))))
-      .min()
-    else panic("there are 27")
+  norm(along(edges, shortest_way(edges, along(@edges(), minus(x, y)))))
 }
 
 fn distinct_images(crystal: Crystal, x: Triple) -> List<Triple> {
@@ -201,6 +201,36 @@ test "any atom's sites are its images, each once and well apart" (setting: Setti
     expect orbit.sites.all(site => is_same_place(site.position, image(site.operation, first)))
     expect orbit.sites.all(site => site.position.all(x => 0.0 <= x < 1.0))
     expect orbit.sites[1..].all(site => setting.distance(site.position, first) > 0.3)
+  }
+}
+
+// The smallest edge here is just over three merge distances, so a move can cross half the cell.
+test "an atom goes straight to its mirror or axis, and its move is reported, in a cell of any size" (
+  lattice: Lattice,
+  picks: [u8; 3],
+  seed: u32,
+) {
+  edge = each(0.91, 1.1, 4.0)
+  cell = cell_of(edge, edge, edge, lattice.angle, lattice.angle, lattice.gamma)
+  edges = cartesian_edges(cell)
+  all = closed(lattice.generators).operations
+  generators = each(texts(lattice.generators), picks.map(pick => "{all[pick % all.size]}"))
+  for random_place in random_positions(seed, 100) {
+    // This is within half an ångström of the origin each way, where the mirrors and axes meet.
+    position = coordinates(edges, minus(random_place, [0.5; 3]))
+    atoms = [Atom { label: "X", position }]
+    crystal = Crystal.new(cell, generators, atoms, Options {}) catch :no_common_site(_, _) {
+      continue
+    }
+
+    orbit = crystal.fill()[0]
+    place = orbit.sites[0].position
+    way = shortest_way(edges, minus(position, place))
+    expect orbit.moved.is_near(norm(along(edges, way)), 1e-6)
+
+    // If no part of the way lies along the mirror or axis, its images there add up to nothing.
+    fixing = crystal.operations().filter(op => is_same_place(image(op, place), place))
+    expect [0, 1, 2].all(i => fixing.sum(op => dot(floats(op.rotation[i]), way)).abs() < 1e-6)
   }
 }
 

@@ -7,7 +7,7 @@ import /engine/group
 import /engine/matrix { Vector }
 import /engine/operation { Operation, steps_per_edge }
 import /engine/options { Options }
-import /engine/samples { Sample, cell_of, closed, texts }
+import /engine/samples { Lattice, Sample, cell_of, closed, texts }
 
 // `halfway` is a position that's as far as any can be from those with so many decimal places.
 table Rounding | error: F64 | diagonal: F64 | halfway: [F64; 3] {
@@ -36,18 +36,9 @@ fn Rounding.largest_cell(self, alpha: F64, beta: F64, gamma: F64) -> Cell {
   cell_of(edge, edge, edge, alpha, beta, gamma)
 }
 
-// The symmetry of any site is a subgroup of m-3m or of 6/mmm. The first is here on the primitive
-// axes of each cubic lattice.
-table Lattice   | angle: F64 | gamma: F64 | subgroup_count: Int | generators: Str {
-  cubic         | 90.0       | 90.0       | 98                  | "-y,x,z; z,x,y; -x,-y,-z"
-  face_centered | 60.0       | 60.0       | 98                  | "y,z,-x-y-z; y,x,z; -x,-y,-z"
-  body_centered | 109.471221 | 109.471221 | 98                  | "y-x,z-x,-x; y,x,z; -x,-y,-z"
-  hexagonal     | 90.0       | 120.0      | 54                  | "x-y,x,z; y,x,z; -x,-y,-z"
-}
-
 // Returns generators for each subgroup of the lattice's point group.
-fn Lattice.subgroups(self) -> List<List<Operation>> {
-  all = closed(@generators).operations
+fn subgroups_of(lattice: Lattice) -> List<List<Operation>> {
+  all = closed(lattice.generators).operations
   var found: List<List<Operation>> = [[]], done = 0
   var seen = Set.of([all.map(op => op == operation.identity)])
   while done < found.size {
@@ -76,7 +67,7 @@ fn written_about(op: Operation, center: [F64; 3]) -> Text {
 test "the sites that are tried have all 32 point groups" {
   var kinds = Set<List<(Int, Int)>>()
   for lattice in Lattice.all {
-    subgroups = lattice.subgroups()
+    subgroups = subgroups_of(lattice)
     expect subgroups.size == lattice.subgroup_count
     for generators in subgroups {
       rotations = group.close(generators, 1).rotations()
@@ -89,7 +80,7 @@ test "the sites that are tried have all 32 point groups" {
 
 test "a rounded atom appears once, on a site of any symmetry in any orientation" {
   lattice = each(Lattice.all)
-  for subgroup in lattice.subgroups() {
+  for subgroup in subgroups_of(lattice) {
     for rounding in Rounding.all {
       cell = rounding.largest_cell(lattice.angle, lattice.angle, lattice.gamma)
       generators = subgroup.map(op => written_about(op, rounding.halfway))
