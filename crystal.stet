@@ -165,7 +165,8 @@ fn settle_all(
     typed = sites.point_at(atom.position) else fail Refusal.bad_position(at, atom.label)
     point = sites.settle(typed, symmetry, ruler, merge_distance)
       else fail Refusal.no_common_site(at, atom.label)
-    settled.push(SettledAtom { label: atom.label, point, moved: ruler.distance(typed, point) })
+    moved = ruler.shortest_distance(typed, point)
+    settled.push(SettledAtom { label: atom.label, point, moved })
   }
 
   settled

@@ -86,10 +86,25 @@ fn Ruler.offset(self, from: Point, to: Point) -> Vector {
   matrix.map(along_short_edges, steps => (steps + half).floor_mod(steps_per_edge) - half)
 }
 
+fn Ruler.length(self, offset: Vector) -> F64 {
+  @metric.length(matrix.row_times(offset, @short_edges.edges)) / F64(steps_per_edge)
+}
+
 // Returns the distance between two points that are near one another, in ångströms. For others it
 // may be too large.
-pub fn Ruler.distance(self, from: Point, to: Point) -> F64 {
-  @metric.length(matrix.row_times(@offset(from, to), @short_edges.edges)) / F64(steps_per_edge)
+pub fn Ruler.distance(self, from: Point, to: Point) -> F64 { @length(@offset(from, to)) }
+
+// Returns the distance between any two points, and takes longer. The shortest way is never more
+// than one of each short edge from the rounded one.
+pub fn Ruler.shortest_distance(self, from: Point, to: Point) -> F64 {
+  rounded = @offset(from, to)
+  var least = F64.infinity()
+  for at in 0..27 {
+    detour = matrix.scaled([at / 9 - 1, at / 3 % 3 - 1, at % 3 - 1], steps_per_edge)
+    least = min(least, @length(matrix.add(rounded, detour)))
+  }
+
+  least
 }
 
 // Returns the place for an atom, where each of its images is either the atom itself or further away
