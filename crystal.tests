@@ -4,8 +4,8 @@ fn grown(cell: Cell, generators: Str, options: Options = Options {}) -> Crystal 
   Crystal.new(cell, texts(generators), [], options)
 }
 
-fn refusal_of(cell: Cell, generators: Str) -> Text {
-  _ = grown(cell, generators) catch refusal { return "{refusal}" }
+fn refusal_of(cell: Cell, generators: Str, options: Options = Options {}) -> Text {
+  _ = grown(cell, generators, options) catch refusal { return "{refusal}" }
   "accepted"
 }
 
@@ -24,6 +24,14 @@ test "a misfit names the operation, and the length or angle that it would change
     == "(-y, x, z) doesn't fit the cell: it would change the length of a from 5 Å to 5.2 Å"
   expect refusal_of(cell_of(5.0, 6.0, 7.0, beta: 95.0), "-x,-y,z+1/2")
     == "(-x, -y, z+1/2) doesn't fit the cell: it would change the angle between a and c from 95° to 85°"
+}
+
+test "a misfit that's finer than the usual rounding still shows two different numbers" {
+  strict = Options { length_tolerance: 1e-6, angle_tolerance: 1e-4 }
+  expect refusal_of(cell_of(5.43102, 5.43104, 7.0), "-y,x,z", strict)
+    .ends_with("the length of a from 5.43102 Å to 5.43104 Å")
+  expect refusal_of(cell_of(5.0, 6.0, 7.0, 90.0002), "-x,y,-z", strict)
+    .ends_with("the angle between b and c from 90.0002° to 89.9998°")
 }
 
 test "a cell that's typed with rounding fits, and the tolerances can be changed" {
