@@ -34,6 +34,29 @@ test "a misfit that's finer than the usual rounding still shows two different nu
     .ends_with("the angle between b and c from 90.0002° to 89.9998°")
 }
 
+// Returns the two numbers in words such as "from 5 Å to 5.2 Å".
+fn change_in(words: Str) -> List<F64> {
+  words.words().filter_map(word => word.trim_suffix("°").to_float())
+}
+
+test "a misfit of any size is worded as a change, the right way and of about the right size" {
+  (edge, share) = (each(0.001, 5.43102, 1234.5), 10.0.powi(-each(2..13)) * each(1.0, 3.7, -6.1))
+  strict = Options { merge_distance: 0.0, length_tolerance: 1e-13, angle_tolerance: 1e-12 }
+  (cell, generator) = each(
+    (cell_of(edge, edge * (1.0 + share), 2.0 * edge), "-y,x,z"),
+    (cell_of(edge, edge, edge, 90.0 * (1.0 + share)), "-x,y,-z"),
+  )
+
+  _ = grown(cell, generator, strict) catch :misfit(_, distortion) {
+    (:length(_, before, after) | :angle(_, _, before, after)) = distortion
+    [from, to] = change_in("{distortion}") else panic("it names two numbers")
+    expect 0.5 < (to - from) / (after - before) < 2.0
+    return
+  }
+
+  panic("it doesn't fit")
+}
+
 test "a cell that's typed with rounding fits, and the tolerances can be changed" {
   expect grown(cell_of(5.431, 5.43, 5.432, 90.01, 89.99), Sample.fm_3m.generators) succeeds
   expect grown(cell_of(5.0, 5.01, 7.0), "-y,x,z") fails :misfit(_, _)
