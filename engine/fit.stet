@@ -17,13 +17,25 @@ Distortion is Shown {
   fn text(self) -> Text {
     match self {
       :length(vector, before, after) =>
-        "the length of {name(vector)} from {before.round_to(4)} Å to {after.round_to(4)} Å"
-      :angle(first, second, before, after) => "the angle between {name(first)} and {name(second)} from {before.round_to(3)}° to {after.round_to(3)}°"
+        "the length of {name(vector)} {change(before, after, " Å", 4)}"
+      :angle(first, second, before, after) =>
+        "the angle between {name(first)} and {name(second)} {change(before, after, "°", 3)}"
     }
   }
 }
 
 fn name(vector: Vector) -> Text { notation.combination(vector, "abc") }
+
+// Writes two values to the usual number of decimal places, or to as many as their difference needs.
+fn change(before: F64, after: F64, unit: Str, usual_places: Int) -> Text {
+  for places in usual_places..=15 {
+    if (after - before).abs() * 10.0.powi(places) >= 2.0 {
+      return "from {before.round_to(places)}{unit} to {after.round_to(places)}{unit}"
+    }
+  }
+
+  "from {before}{unit} to {after}{unit}"
+}
 
 // Whether the operation keeps each edge's length, and the angle between each two, as closely as the
 // options ask.
