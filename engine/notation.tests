@@ -23,6 +23,12 @@ test tidied {
   "x+0.160, y+0.0800, z+0.420000" => "x+4/25, y+2/25, z+21/50"
 }
 
+test "any kind of space may stand where a plain one may" {
+  space = each(" ", "\u{a0}", "\u{2009}", "\u{202f}", "\u{3000}")
+  expect tidied(" - x , 2 * y + 1 / 2 , z + 0.25 ".replace(" ", space)) == "-x, 2y+1/2, z+1/4"
+  expect parse("x+1{space}2, y, z") fails :unexpected("2")
+}
+
 test "what isn't an operation is refused for the right reason" {
   expect parse(each("", "x, y", "x, y, z,", "x y z")) fails :not_three_parts
   expect parse(each("x, , z", "x+, y, z", "x, y, z+1/", "x, y, 2*")) fails :missing_term
