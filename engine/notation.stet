@@ -1,5 +1,6 @@
 // Reads and writes operations the way that crystallographers do, as in `-x, y+1/2, -z`.
 
+import unicode
 import ./matrix { Vector }
 import ./operation { Operation, input_step, steps_per_edge }
 
@@ -49,7 +50,7 @@ pub fn parse(text: Str) -> Operation fails Flaw {
 type Formula { coefficients: Vector = [0, 0, 0], shift: Int = 0 }
 
 fn parse_part(text: Str) -> Formula fails Flaw {
-  var scanner = Scanner { rest: text.trim() }, total = Formula {}
+  var scanner = Scanner { rest: unicode.trim(text) }, total = Formula {}
   var sign = scanner.sign() else 1
   loop {
     term = scanner.term()
@@ -65,7 +66,7 @@ type Scanner { rest: Str }
 
 fn Scanner.accept(edit self, symbol: Str) -> Bool {
   after = @rest.strip_prefix(symbol) else return false
-  @rest = after.trim_start()
+  @rest = unicode.trim(after)
   true
 }
 
@@ -112,18 +113,18 @@ fn Scanner.number(edit self) -> Number fails Flaw {
     if whole_digits.is_empty() and after_point.skip(0, digits) == 0 { fail @surprise() }
     @rest = after_point
     steps = decimal_steps(@digit_run())
-    @rest = @rest.trim_start()
+    @rest = unicode.trim(@rest)
     return Number { whole: if whole_digits.is_empty() { 0 } else { value_of(whole_digits) }, steps }
   }
 
   if whole_digits.is_empty() { fail @surprise() }
   numerator = value_of(whole_digits)
-  @rest = @rest.trim_start()
+  @rest = unicode.trim(@rest)
   if not @accept("/") { return Number { whole: numerator, steps: 0 } }
 
   denominator_digits = @digit_run()
   if denominator_digits.is_empty() { fail @surprise() }
-  @rest = @rest.trim_start()
+  @rest = unicode.trim(@rest)
   denominator = value_of(denominator_digits)
   if denominator == 0 { fail Flaw.zero_denominator }
   Number {
