@@ -21,7 +21,7 @@
 - Every operation of the group has to fit the cell, and not just the generators. Fit is judged on the cell's shortest edges, so a refusal may name a vector such as `a+c`.
 - Distances, spacings and the reduced cell use the cell with its small misfit averaged out. `cell()` returns it as it was given.
 - A lattice that repeats in less than three times `merge_distance` (0.9 Å by default) is refused, since that usually means a mistyped shift.
-- An atom whose copies are within `merge_distance` moves to their center, again if that brings more within reach. So near a point where several mirrors meet, it can move further than `merge_distance`, and an atom whose true copies are under twice that far apart can be merged by its rounding. If the operations that make those copies share no point, the atom is refused.
+- An atom whose copies are within `merge_distance` moves to their center, again if that brings more within reach. So near a point where several mirrors meet, it can move up to 2.32 times `merge_distance` (0.7 Å by default), and an atom whose true copies are under twice that far apart can be merged by its rounding. If the operations that make those copies share no point, the atom is refused.
 - Coordinates of up to six decimal places are kept exactly, and others to about 10⁻¹⁰. Any finite coordinate is brought into the cell.
 - The reduced cell keeps the origin and the hand. Its lattice comes from the cell and the centering operations, and not from any extra repeat that the atoms happen to have. Dot products within 10⁻⁵ of the shortest edge squared count as equal, and a cell that's already reduced is left as it is.
 - Absences are the general ones, which hold whatever the atoms are. A reflection that's missing only because of where the atoms sit, such as diamond's 222, isn't called absent.

@@ -74,6 +74,12 @@ test "a ring that's wider than half a small cell merges too" {
   expect orbit.sites.map(site => site.position) == [[0.0, 0.0, 0.144]]
 }
 
+test "an atom that's just within reach of three cubic mirrors moves almost 0.7 Å, to where they meet" {
+  orbit = orbit_of(cell_of(10.0, 10.0, 10.0), Sample.fm_3m.generators, [0.0573, 0.0361, 0.0149])
+  expect orbit.sites.size == 4
+  expect orbit.moved.is_near(0.6934, 1e-4)
+}
+
 test "a long move in a small cell is measured the short way round" {
   angle = (-1.0 / 3.0).acos().to_degrees()
   cell = cell_of(2.73, 2.73, 2.73, angle, angle, angle)

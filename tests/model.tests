@@ -196,7 +196,9 @@ test "any atom's sites are its images, each once and well apart" (setting: Setti
   for at, orbit in crystal.fill() {
     first = orbit.sites[0].position
     expect orbit.moved.is_near(setting.distance(first, positions[at]), 1e-5)
-    expect orbit.moved < 0.6
+
+    // The longest move is from 0.15 Å off each of three cubic mirrors, to where they meet.
+    expect orbit.moved < 0.696
     expect orbit.sites.size == distinct_images(crystal, first).size
     expect orbit.sites.all(site => is_same_place(site.position, image(site.operation, first)))
     expect orbit.sites.all(site => site.position.all(x => 0.0 <= x < 1.0))
