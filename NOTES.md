@@ -1,8 +1,11 @@
 # Notes
 
 ## Open questions about the spec
+- **Should a list of absences have a limit?** It has none, so a mistyped resolution can use up the viewer's memory and end it. Rock salt at 0.05 Å takes 1.1 GB, and at 0.01 Å would take 125 times that. A limit low enough to protect a laptop would also refuse a large centered protein cell at a real resolution. The alternative is an option for it, and a refusal that `absences` could then give.
 - **Should two decimal places be enough in a cell whose longest diagonal is over 30 Å?** By default they aren't always. In Fd-3m with a = 24.3 Å, 0.13, 0.13, 0.13 typed for 1/8, 1/8, 1/8 has copies 0.34 Å apart, and gives 32 sites and not 8. A `merge_distance` of 0.43 Å gives 8. The default stays at 0.3 Å, because a larger one would also merge more split sites, and covering every cell with edges of 25 Å would take 0.75 Å, which is the bond in H₂.
-- **Are supercells meant to be accepted?** Operations such as `x+1/5, y, z` close into a real crystal's group, in a cell that's larger than it needs to be. They're accepted, so a slip such as `y+1/3` for `y+1/2` shows up as extra lattice points and not as a refusal.
+- **Are supercells meant to be accepted?** Operations such as `x+1/5, y, z` close into a real crystal's group, in a cell that's larger than it needs to be. They're accepted, so a slip such as `y+1/3` for `y+1/2` shows up as extra lattice points and not as a refusal. With c = 150 Å, a threefold screw typed as `z+0.34` gives 150 operations and not 3. A `max_lattice_points` of 4 would refuse that one.
+- **Should a shift of two decimal places be taken for a twelfth?** It is, so that 0.33 and 0.17 work. But then a mirror that's really at 0.08, written `-x+0.16`, is put at 1/12, and in a 50 Å cell an atom on it appears twice. She has to write 0.160. The alternative is to ask for three places.
+- **May merging move an atom further than `merge_distance`?** It may, where mirrors meet: in Fm-3m with a = 10 Å, an atom at 0.0573, 0.0361, 0.0149 moves 0.69 Å, and has 4 sites and not 192. Only `moved` tells her. The alternative is to refuse such an atom.
 - **What if two of the "unique" atoms are at equivalent places?** That's how a site with mixed occupancy is written, so each atom is copied on its own, and both appear.
 
 ## Rules that must always hold

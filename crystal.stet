@@ -320,7 +320,8 @@ export fn Crystal.absences(self, limits: IndexLimits) -> List<Absence> {
 }
 
 // Returns every systematic absence whose planes are at least `min_spacing` ångströms apart, in
-// order of h, then k, then l. The work grows as the cell's volume divided by `min_spacing` cubed.
+// order of h, then k, then l. The work grows as a * b * c divided by `min_spacing` cubed, so a
+// very slanted cell takes longer than its reduced one.
 export fn Crystal.absences_to_resolution(self, min_spacing: F64) -> List<Absence> fails Refusal {
   claim if succeeds {
     every found in result {
