@@ -23,6 +23,7 @@ pub type Crystal {
   group: Group,
   reduction: Basis,
   atoms: List<SettledAtom>,
+  options: Options,
 }
   // The reduced edges span the crystal's own lattice, and have the same hand as the cell's.
   claim @reduction.is_same_lattice(@group.translations())
@@ -111,6 +112,8 @@ export fn Crystal.new(cell: Cell, generators: [Text], atoms: [Atom], options: Op
     )
   }
 
+  claim if succeeds { identical(result.options, options) }
+
   given_metric = Metric.of(cell)
   symmetry = group.close(parse_all(generators), options.max_lattice_points)
   short_edges = basis.shortened(matrix.identity, given_metric)
@@ -135,7 +138,7 @@ export fn Crystal.new(cell: Cell, generators: [Text], atoms: [Atom], options: Op
 
   ruler = Ruler.new(metric, short_edges)
   settled = settle_all(atoms, symmetry, ruler, options.merge_distance)
-  Crystal { cell, metric, group: symmetry, reduction, atoms: settled }
+  Crystal { cell, metric, group: symmetry, reduction, atoms: settled, options }
 }
 
 fn parse_all(texts: [Text]) -> List<Operation> fails Refusal {
@@ -282,12 +285,15 @@ export fn Crystal.reduced(self) -> Crystal {
     atom.label == @atoms[at].label and @reduction.is_same_place(@atoms[at].point, atom.point)
   }
 
+  claim identical(result.options, @options)
+
   Crystal {
     cell: @reduced_cell().cell,
     metric: @metric.with_edges(@reduction.edges, @reduction.denominator),
     group: @reduction.carry_group(@group),
     reduction: basis.unchanged,
     atoms: @atoms.map(atom => SettledAtom { ..atom, point: @reduction.carry_point(atom.point) }),
+    options: @options,
   }
 }
 
@@ -303,18 +309,31 @@ export fn Crystal.absence(self, reflection: Reflection) -> Absence? {
 
 // Returns every systematic absence whose h, k and l are within plus or minus these limits, in order
 // of h, then k, then l.
-export fn Crystal.absences(self, limits: IndexLimits) -> List<Absence> {
-  claim every found in result {
-    found.is_justified(@operations()) and absence.is_within(found.reflection, limits)
-  }
-
-  claim every hkl: Reflection {
-    if absence.is_within(hkl, limits) and absence.is_forced(hkl, @operations()) {
-      any found in result { found.reflection == hkl }
+export fn Crystal.absences(self, limits: IndexLimits) -> List<Absence> fails Refusal {
+  claim if succeeds {
+    every found in result {
+      found.is_justified(@operations()) and absence.is_within(found.reflection, limits)
     }
   }
 
-  claim absence.is_in_order(result)
+  claim if succeeds {
+    every hkl: Reflection {
+      if absence.is_within(hkl, limits) and absence.is_forced(hkl, @operations()) {
+        any found in result { found.reflection == hkl }
+      }
+    }
+  }
+
+  claim if succeeds { absence.is_in_order(result) }
+
+  // It's answered exactly when both the search and the list are within their limits.
+  claim if succeeds {
+    absence.search_size(limits) <= @options.max_reflections and result.size <= @options.max_absences
+  }
+
+  claim if fails refusal {
+    absence.is_fair(refusal, limits, @operations(), @options, _ => true)
+  }
 
   absence.list(limits, @group.operations, _ => true)
 }
@@ -340,6 +359,28 @@ export fn Crystal.absences_to_resolution(self, min_spacing: F64) -> List<Absence
   }
 
   claim if succeeds { absence.is_in_order(result) }
+
+  // A resolution that makes sense is answered exactly when both the search and the list are within
+  // their limits.
+  claim if succeeds {
+    result.size <= @options.max_absences and any limits: IndexLimits {
+      @are_limits_for(limits, min_spacing)
+        and absence.search_size(limits) <= @options.max_reflections
+    }
+  }
+
+  claim if fails refusal and refusal is not :bad_resolution(_) {
+    any limits: IndexLimits {
+      @are_limits_for(limits, min_spacing)
+        and absence.is_fair(
+          refusal,
+          limits,
+          @operations(),
+          @options,
+          hkl => @resolves(hkl, min_spacing),
+        )
+    }
+  }
 
   if not min_spacing > 0.0 { fail Refusal.bad_resolution(min_spacing) }
 
@@ -369,5 +410,16 @@ spec fn Crystal.resolves(self, hkl: Reflection, spacing: F64) -> Bool {
 spec fn Crystal.spans(self, hkl: Reflection, spacing: F64) -> Bool {
   every axis in 0..3 {
     F64(hkl[axis].abs()) <= @metric.length(matrix.identity[axis]) * ((1.0 + 1e-9) / spacing)
+  }
+}
+
+// Whether these are a, b and c divided by the spacing, eased by one part in a billion and rounded
+// down.
+spec fn Crystal.are_limits_for(self, limits: IndexLimits, spacing: F64) -> Bool {
+  every axis in 0..3 {
+    absence.is_limit_for(
+      limits[axis],
+      @metric.length(matrix.identity[axis]) * ((1.0 + 1e-9) / spacing),
+    )
   }
 }

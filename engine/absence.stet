@@ -6,6 +6,8 @@
 import ./matrix { Vector }
 import ./notation
 import ./operation { Operation, steps_per_edge }
+import ./options { Options }
+import ./refusal { Refusal }
 
 // The Miller indices h, k and l, each from -100,000 to 100,000.
 pub type Reflection = Vector where matrix.is_small_vector(it)
@@ -88,6 +90,36 @@ pub spec fn is_within(hkl: Reflection, limits: IndexLimits) -> Bool {
   hkl[0].abs() <= limits[0] and hkl[1].abs() <= limits[1] and hkl[2].abs() <= limits[2]
 }
 
+// The number of reflections that are within the limits.
+pub spec fn search_size(limits: IndexLimits) -> Int {
+  (2 * limits[0] + 1) * (2 * limits[1] + 1) * (2 * limits[2] + 1)
+}
+
+// Whether a list of the wanted absences really is too large, in the way that a refusal says. The
+// list's own length is blamed only if the search is within its limit.
+pub spec fn is_fair(
+  refusal: Refusal,
+  limits: IndexLimits,
+  operations: [Operation],
+  options: Options,
+  is_wanted: pure fn(Reflection) -> Bool,
+) -> Bool {
+  match refusal {
+    :too_many_reflections(size, limit) =>
+      size == search_size(limits) and limit == options.max_reflections and size > limit
+    :too_many_absences(limit) => search_size(limits) <= options.max_reflections
+      and limit == options.max_absences
+      and any found: List<Absence> {
+        found.size > limit and is_in_order(found) and every each in found {
+          each.is_justified(operations)
+            and is_within(each.reflection, limits)
+            and is_wanted(each.reflection)
+        }
+      }
+    else => false
+  }
+}
+
 // Returns the largest index that's within the bound, or none if that's out of range.
 pub fn limit_for(bound: F64) -> IndexLimit? {
   claim if result is some(limit) { is_limit_for(limit, bound) }
@@ -97,7 +129,7 @@ pub fn limit_for(bound: F64) -> IndexLimit? {
 }
 
 pub spec fn is_limit_for(limit: IndexLimit, bound: F64) -> Bool {
-  every index: IndexLimit { index <= limit or not F64(index) <= bound }
+  F64(limit) <= bound and every index: IndexLimit { index <= limit or not F64(index) <= bound }
 }
 
 // Returns why a reflection is absent, or none if symmetry allows it.

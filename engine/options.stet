@@ -1,4 +1,4 @@
-// The tolerances, and the one limit, that a caller can change.
+// The tolerances and the limits that a caller can change.
 
 pub data Options {
   // Copies of an atom that are at most this many ångströms apart are one atom. So an atom that's
@@ -16,6 +16,12 @@ pub data Options {
   // The most lattice points that the cell may have. A conventional cell has up to 4, and a
   // supercell more. Without a limit, a mistyped shift could generate billions of operations.
   max_lattice_points: LatticePointLimit = 512,
+  // The most reflections that a list of absences may search. With indices up to H, K and L, a
+  // search has (2H+1)(2K+1)(2L+1). Without a limit, a mistyped resolution could take hours.
+  max_reflections: SizeLimit = 200_000_000,
+  // The most absences that a list may have. Each takes about 250 bytes.
+  max_absences: SizeLimit = 5_000_000,
 } where merge_distance >= 0.0 and 0.0 < length_tolerance < 1.0 and 0.0 < angle_tolerance < 180.0
 
 pub type LatticePointLimit = Int where 1 <= it <= 10_000
+pub type SizeLimit = Int where it >= 1

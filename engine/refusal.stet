@@ -33,6 +33,10 @@ pub type Refusal =
   | no_common_site(atom: Size, label: Text)
   // This spacing isn't positive, or would take an index past 100,000.
   | bad_resolution(min_spacing: F64)
+  // The search for absences has this many reflections, which is more than `max_reflections`.
+  | too_many_reflections(size: Int, limit: Int)
+  // The list has more absences than `max_absences`.
+  | too_many_absences(limit: Int)
 
 Refusal is Shown {
   fn text(self) -> Text {
@@ -52,6 +56,8 @@ Refusal is Shown {
       :bad_position(_, label) => "the atom {label} has a coordinate that isn't a finite number"
       :no_common_site(_, label) => "the atom {label} overlaps its own copies, but the operations that make them have no point in common; move it, or lower merge_distance"
       :bad_resolution(min_spacing) => "the resolution is {min_spacing} Å, and has to be positive and keep h, k and l within {matrix.max_entry}"
+      :too_many_reflections(size, limit) => "the search has {size.with_commas()} reflections, and the limit is {limit.with_commas()}; ask for less, with a coarser resolution or smaller indices, or raise max_reflections"
+      :too_many_absences(limit) => "the list has more than the limit of {limit.with_noun("absence")}; ask for less, with a coarser resolution or smaller indices, or raise max_absences"
       :too_skewed => "the axes are so slanted that a coefficient would be over {matrix.max_entry}"
     }
   }

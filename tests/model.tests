@@ -4,6 +4,7 @@
 import math { tau }
 import random
 import /crystal { Atom, Crystal }
+import /engine/absence { Absence }
 import /engine/cell { Cell }
 import /engine/operation { Operation, steps_per_edge }
 import /engine/options { Options }
@@ -333,5 +334,60 @@ test "the reduced cell holds the same crystal" (setting: Setting, seed: u32) {
     reflection = [n / 25 - 2, n / 5 % 5 - 2, n % 5 - 2]
     given = reindexed(reflection, found.given_edges)
     expect reduced.absence(reflection)?.cause == crystal.absence(given)?.cause
+  }
+}
+
+type Request = by_indices([Int; 3]) | by_resolution(F64)
+
+fn Request.answer(self, crystal: Crystal) -> List<Absence> {
+  match self {
+    :by_indices([h, k, l]) => crystal.absences([h, k, l])
+    :by_resolution(spacing) => crystal.absences_to_resolution(spacing)
+  }
+}
+
+fn Request.search_size(self, cell: Cell) -> Int {
+  [h, k, l] = match self {
+    :by_indices(indices) => indices
+    :by_resolution(spacing) => map3(
+      [cell.a, cell.b, cell.c],
+      edge => (edge / spacing).floor().to_int() else panic("it fits"),
+    )
+  }
+
+  (2 * h + 1) * (2 * k + 1) * (2 * l + 1)
+}
+
+// Returns the limits that are just too low for a job, just high enough, and as high as can be.
+fn limits_around(needed: Int) -> List<Int> {
+  [needed - 1, needed, Int.max_value()].filter(limit => limit >= 1)
+}
+
+test "a list is whole if it's within both limits, or else refused for the first that it's over" (
+  setting: Setting,
+  is_reduced: Bool,
+  seed: u32,
+) {
+  var rng = random.new(seed)
+  request = each(
+    Request.by_indices([rng.below(4), rng.below(4), rng.below(4)]),
+    Request.by_resolution(3.0 + 6.0 * rng.float()),
+  )
+
+  usual = if is_reduced { setting.grown([]).reduced() } else { setting.grown([]) }
+  (size, whole) = (request.search_size(usual.cell()), request.answer(usual))
+  for max_reflections in limits_around(size) {
+    for max_absences in limits_around(whole.size) {
+      crystal = setting.grown([], Options { max_reflections, max_absences })
+      limited = if is_reduced { crystal.reduced() } else { crystal }
+      if size > max_reflections {
+        expect request.answer(limited) fails :too_many_reflections(count, limit)
+          and (count, limit) == (size, max_reflections)
+      } else if whole.size > max_absences {
+        expect request.answer(limited) fails :too_many_absences(limit) and limit == max_absences
+      } else {
+        expect request.answer(limited) == whole
+      }
+    }
   }
 }
