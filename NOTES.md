@@ -1,7 +1,6 @@
 # Notes
 
 ## Open questions about the spec
-- **Should a list of absences have a limit?** It has none, so a mistyped resolution can use up the viewer's memory and end it. Rock salt at 0.05 Å takes 1.1 GB, and at 0.01 Å would take 125 times that. A limit low enough to protect a laptop would also refuse a large centered protein cell at a real resolution. The alternative is an option for it, and a refusal that `absences` could then give.
 - **Should two decimal places be enough in a cell whose longest diagonal is over 30 Å?** By default they aren't always. In Fd-3m with a = 24.3 Å, 0.13, 0.13, 0.13 typed for 1/8, 1/8, 1/8 has copies 0.34 Å apart, and gives 32 sites and not 8. A `merge_distance` of 0.43 Å gives 8. The default stays at 0.3 Å, because a larger one would also merge more split sites, and covering every cell with edges of 25 Å would take 0.75 Å, which is the bond in H₂.
 - **Are supercells meant to be accepted?** Operations such as `x+1/5, y, z` close into a real crystal's group, in a cell that's larger than it needs to be. They're accepted, so a slip such as `y+1/3` for `y+1/2` shows up as extra lattice points and not as a refusal. With c = 150 Å, a threefold screw typed as `z+0.34` gives 150 operations and not 3. A `max_lattice_points` of 4 would refuse that one.
 - **Should a shift of two decimal places be taken for a twelfth?** It is, so that 0.33 and 0.17 work. But then a mirror that's really at 0.08, written `-x+0.16`, is put at 1/12, and in a 50 Å cell an atom on it appears twice. She has to write 0.160. The alternative is to ask for three places.
@@ -15,6 +14,8 @@
 4. A reflection is called absent only when the symmetry forces it, and the operation that I'm shown is one that does.
 5. No reflection that the symmetry forces to be absent is left off the list.
 6. The reduced cell holds the same crystal: the same lattice, the same atoms, the same symmetry and the same hand.
+7. I get the whole list of absences or a refusal, and never a list that's cut short.
+8. A list is refused for its size only when the search or the list really is over its limit. The limits change no other answer.
 
 ## Other rules
 - An operation may have capitals, spaces of any kind, a true minus sign, its terms in any order, and whole coefficients such as `2x` or `2*x`.

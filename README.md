@@ -52,10 +52,21 @@ Lengths are in ångströms, angles in degrees and positions in fractional coordi
 | `length_tolerance` | 0.001 | The share by which an operation may change a length and still fit the cell |
 | `angle_tolerance` | 0.1° | The same for an angle |
 | `max_lattice_points` | 512 | The largest supercell. It can be raised to 10,000 |
+| `max_reflections` | 200,000,000 | The largest search for a list of absences. It's at least 1, and can be raised without limit |
+| `max_absences` | 5,000,000 | The longest list of absences. It's at least 1, and can be raised without limit |
 
 An atom that's typed within half of `merge_distance` of its mirror, axis or center is put on it. So the default allows for rounding to two decimal places if the cell's longest diagonal is under 30 Å, as in a cube of 17 Å, and to three if it's under 300 Å. In a larger cell, type another place, or raise `merge_distance` to over a hundredth of that diagonal for two places, or a thousandth for three. A coordinate that's cut short, such as 0.66 for 2/3, can be twice as far out.
 
-Filling a cell with two million sites takes about 0.4 s, and so does searching a million reflections. A list of absences has no limit on its size, and takes about 250 bytes for each. Running out of memory ends the whole program, so check a resolution that a person typed before you ask for it.
+Filling a cell with two million sites takes about 0.4 s, and so does searching a million reflections.
+
+## Limits on a list of absences
+Both lists are given whole or refused, and one that's exactly at a limit is given. The first of these refusals that applies is the one that you get:
+
+1. `BadResolution`, if `d` isn't positive or would take an index past 100,000.
+2. `TooManyReflections`, before any searching, if the search is over `max_reflections`. With indices up to H, K and L, a search has (2H+1)(2K+1)(2L+1) reflections. For a resolution, those are a/d, b/d and c/d, eased by one part in a billion and rounded down.
+3. `TooManyAbsences`, as soon as one more than `max_absences` has been found.
+
+After a refusal the crystal works as before. A reduced crystal keeps the limits, and counts in its own indices. `absence`, which asks about one reflection, has neither limit.
 
 ## What's proved
 Each proof is about the calls that return. Overflow is checked at run time, and would reach Rust as an error. That a sound crystal is accepted at all is only tested.
@@ -65,13 +76,14 @@ Each proof is about the calls that return. Overflow is checked at run time, and 
 - **What's refused.** An operation that a refusal blames is a generator or a product of them. If it's called endless, no number of repeats brings back the identity. If it's called a misfit, it changes that length or angle from the one value to the other, which is more than the tolerance. If there are said to be too many lattice points, there are. The other refusals, and the wording of them all, are only tested.
 - **Settling.** Every atom is kept, with its label and in its order. Each operation that moved it by no more than `merge_distance` leaves it exactly in place, and none of its other images is that close. An atom with no such near copy isn't moved. That the place is fixed by those operations is checked on every call. That it's the nearest such place, measuring a distance (`moved` included), and reading coordinates from floats are only tested.
 - **Copies.** `fill` gives each atom's settled place first, and all of its images, each once and with an operation that puts it there. Each coordinate is at least 0, is less than 1, and is right to 10⁻¹⁴. Every operation takes each copy to a copy.
-- **Absences.** `absence` and `absences` report a reflection exactly when one of the group's operations leaves its indices alone and shifts its phase, and they name such an operation. That operation's copy of an atom is out of phase with it by the same amount, wherever the atom is. Centering is blamed whenever it's enough, and otherwise a screw axis or a glide plane, by whether the operation keeps the hand. Both lists are in order, and have no reflection twice. That this rule misses no reflection whose waves always cancel is only tested.
-- **Resolution.** `absences_to_resolution(d)` lists only true absences whose spacing is at least `d`, and lists every one of those that has |h| ≤ a/d, |k| ≤ b/d and |l| ≤ c/d, with each bound eased by one part in a billion. In exact geometry that's all of them. That step, working out a spacing, and when a resolution is refused are only tested.
+- **Absences.** `absence`, and `absences` if it answers, report a reflection exactly when one of the group's operations leaves its indices alone and shifts its phase, and they name such an operation. That operation's copy of an atom is out of phase with it by the same amount, wherever the atom is. Centering is blamed whenever it's enough, and otherwise a screw axis or a glide plane, by whether the operation keeps the hand. Both lists are in order, and have no reflection twice. That this rule misses no reflection whose waves always cancel is only tested.
+- **Resolution.** If it answers, `absences_to_resolution(d)` lists only true absences whose spacing is at least `d`, and lists every one of those that has |h| ≤ a/d, |k| ≤ b/d and |l| ≤ c/d, with each bound eased by one part in a billion. In exact geometry that's all of them. That step, working out a spacing, and when a resolution is called bad are only tested.
+- **Limits.** Unless its resolution is called bad, a list is answered exactly when its search is within `max_reflections` and its length is within `max_absences`. A refusal gives the true limit, and the true size of a search. If both are over, the search is blamed, and no reflection is tried. A crystal and its reduced crystal have the limits that you gave. Measuring a, b and c, the memory that a call takes, and a refusal's words are only tested.
 - **The reduced crystal.** Its edges have the same hand. Each atom is at the same place, with the same label. Each operation is carried over and moves every point as it did before, and no other is added. That the reduced edges span just the crystal's lattice is checked on every call. That the cell is Niggli's, and the floats that give its edges, lengths and angles, are only tested.
 
 ## What's tested
 - **Rounding.** What the default allows for is tried with the worst error in all eight directions, in the largest cell that it covers. That's done for all 32 site symmetries in every orientation, on cubic, hexagonal and two kinds of rhombohedral axes, and for each special position in 24ths of the 16 space groups below.
 - **Known answers.** The tests have the orders, Wyckoff multiplicities and reflection conditions of 16 space groups, written from memory of International Tables and not compared with another program. They also have over 2,000 Niggli cells.
-- **A plain model.** Generated subgroups in slanted settings are compared with floating-point strains, sites, spacings and structure factors, and with their own reduced cells. Each atom's move is compared too, down to the smallest cell that's allowed.
+- **A plain model.** Generated subgroups in slanted settings are compared with floating-point strains, sites, spacings and structure factors, and with their own reduced cells. Each atom's move is compared too, down to the smallest cell that's allowed. Their lists of absences are asked for with each limit just under, at and far over what's needed.
 - **Reading.** Every decimal shift of up to six places is tried.
 - **Extremes.** Needles, nearly flat cells and very slanted edges have to work or be refused. The Rust tests run the largest jobs, and share a crystal between threads.

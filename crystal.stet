@@ -308,7 +308,8 @@ export fn Crystal.absence(self, reflection: Reflection) -> Absence? {
 }
 
 // Returns every systematic absence whose h, k and l are within plus or minus these limits, in order
-// of h, then k, then l.
+// of h, then k, then l. It's refused if the search is over `max_reflections`, or the list is over
+// `max_absences`.
 export fn Crystal.absences(self, limits: IndexLimits) -> List<Absence> fails Refusal {
   claim if succeeds {
     every found in result {
@@ -335,12 +336,13 @@ export fn Crystal.absences(self, limits: IndexLimits) -> List<Absence> fails Ref
     absence.is_fair(refusal, limits, @operations(), @options, _ => true)
   }
 
-  absence.list(limits, @group.operations, _ => true)
+  absence.list(limits, @group.operations, @options, _ => true)
 }
 
 // Returns every systematic absence whose planes are at least `min_spacing` ångströms apart, in
 // order of h, then k, then l. The work grows as a * b * c divided by `min_spacing` cubed, so a
-// very slanted cell takes longer than its reduced one.
+// very slanted cell takes longer than its reduced one. It's refused if the search is over
+// `max_reflections`, or the list is over `max_absences`.
 export fn Crystal.absences_to_resolution(self, min_spacing: F64) -> List<Absence> fails Refusal {
   claim if succeeds {
     every found in result {
@@ -397,7 +399,12 @@ export fn Crystal.absences_to_resolution(self, min_spacing: F64) -> List<Absence
   }
 
   reciprocal = @metric.reciprocal()
-  absence.list(limits, @group.operations, reflection => reciprocal.length(reflection) <= reach)
+  absence.list(
+    limits,
+    @group.operations,
+    @options,
+    reflection => reciprocal.length(reflection) <= reach,
+  )
 }
 
 // Whether the reflection's planes are at least this far apart, to one part in a billion.

@@ -95,6 +95,20 @@ pub spec fn search_size(limits: IndexLimits) -> Int {
   (2 * limits[0] + 1) * (2 * limits[1] + 1) * (2 * limits[2] + 1)
 }
 
+// Whether these are true absences that are wanted and within the limits, each once and in order.
+spec fn are_wanted(
+  found: [Absence],
+  limits: IndexLimits,
+  operations: [Operation],
+  is_wanted: pure fn(Reflection) -> Bool,
+) -> Bool {
+  is_in_order(found) and every each in found {
+    each.is_justified(operations)
+      and is_within(each.reflection, limits)
+      and is_wanted(each.reflection)
+  }
+}
+
 // Whether a list of the wanted absences really is too large, in the way that a refusal says. The
 // list's own length is blamed only if the search is within its limit.
 pub spec fn is_fair(
@@ -110,11 +124,7 @@ pub spec fn is_fair(
     :too_many_absences(limit) => search_size(limits) <= options.max_reflections
       and limit == options.max_absences
       and any found: List<Absence> {
-        found.size > limit and is_in_order(found) and every each in found {
-          each.is_justified(operations)
-            and is_within(each.reflection, limits)
-            and is_wanted(each.reflection)
-        }
+        found.size > limit and are_wanted(found, limits, operations, is_wanted)
       }
     else => false
   }
@@ -151,24 +161,36 @@ pub fn find(reflection: Reflection, operations: [Operation]) -> Absence? {
   Absence { reflection, operation: op, cause }
 }
 
-// Returns the wanted absences within the limits, in order of h, then k, then l.
+// Returns the wanted absences within the limits, in order of h, then k, then l. It's all of them or
+// a refusal, since a reflection that was left off would look allowed.
 pub fn list(
   limits: IndexLimits,
   operations: [Operation],
+  options: Options,
   is_wanted: pure fn(Reflection) -> Bool,
-) -> List<Absence> {
-  claim every each in result {
-    each.is_justified(operations)
-      and is_within(each.reflection, limits)
-      and is_wanted(each.reflection)
+) -> List<Absence> fails Refusal {
+  claim if succeeds { are_wanted(result, limits, operations, is_wanted) }
+
+  claim if succeeds {
+    every hkl: Reflection {
+      if is_within(hkl, limits) and is_wanted(hkl) and is_forced(hkl, operations) {
+        any each in result { each.reflection == hkl }
+      }
+    }
   }
 
-  claim is_in_order(result)
+  claim if succeeds {
+    search_size(limits) <= options.max_reflections and result.size <= options.max_absences
+  }
 
-  claim every hkl: Reflection {
-    if is_within(hkl, limits) and is_wanted(hkl) and is_forced(hkl, operations) {
-      any each in result { each.reflection == hkl }
-    }
+  claim if fails refusal { is_fair(refusal, limits, operations, options, is_wanted) }
+
+  // A search that's too large isn't begun.
+  claim if search_size(limits) > options.max_reflections { find never called }
+
+  size = (2 * limits[0] + 1) * (2 * limits[1] + 1) * (2 * limits[2] + 1)
+  if size > options.max_reflections {
+    fail Refusal.too_many_reflections(size, options.max_reflections)
   }
 
   var found = List<Absence>()
@@ -180,10 +202,18 @@ pub fn list(
 
       for l in -limits[2]..limits[2] + 1 {
         invariant lists_before(found, h, k, l, limits, operations, is_wanted)
-        invariant is_in_order(found) and every each in found { is_before(each.reflection, h, k, l) }
+        invariant are_wanted(found, limits, operations, is_wanted)
+        invariant every each in found { is_before(each.reflection, h, k, l) }
+
+        // This is what bounds the memory of a call that's refused.
+        invariant found.size <= options.max_absences
 
         if is_wanted([h, k, l]) and find([h, k, l], operations) is some(absence) {
           found.push(absence)
+          if found.size > options.max_absences {
+            prove are_wanted(found, limits, operations, is_wanted)
+            fail Refusal.too_many_absences(options.max_absences)
+          }
         }
       }
     }

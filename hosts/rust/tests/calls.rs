@@ -77,6 +77,28 @@ fn an_index_out_of_range_is_rejected_and_the_crystal_still_works() {
 }
 
 #[test]
+fn a_limit_under_one_is_rejected() {
+    for options in [
+        Options { max_reflections: 0, ..Options::default() },
+        Options { max_absences: 0, ..Options::default() },
+    ] {
+        let result = Crystal::new(&boxed(5.0, 6.0, 7.0), &[], &[], &options);
+        assert!(matches!(result, Err(stet::Error::Call(_))));
+    }
+}
+
+#[test]
+fn the_memory_that_a_refused_list_takes_is_bounded_by_its_limit() {
+    let options = Options { max_reflections: i64::MAX, max_absences: 1000, ..Options::default() };
+    let generators = ["x+1/2,y+1/2,z".to_string()];
+    let crystal = Crystal::new(&boxed(5.0, 6.0, 7.0), &generators, &[], &options).unwrap();
+    assert!(matches!(
+        stet::Limits::new().memory(1 << 20).run(|| crystal.absences(&[100_000; 3])),
+        Err(stet::Error::Failed(Refusal::TooManyAbsences { limit: 1000 }))
+    ));
+}
+
+#[test]
 fn the_reduced_crystal_outlives_the_one_that_it_came_from() {
     let generators = ["-y,x,z", "z,x,y", "-x,-y,-z", "x,y+1/2,z+1/2"];
     let salt = grow(boxed(5.64, 5.64, 5.64), &generators, &[[0.0; 3], [0.5; 3]]).unwrap();

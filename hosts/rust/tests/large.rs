@@ -1,6 +1,6 @@
 //! Runs the largest jobs that a viewer is likely to have. Add `-- --nocapture` to see their times.
 use std::time::Instant;
-use stet_crystal::{Atom, Cell, Crystal, Options};
+use stet_crystal::{stet, Atom, Cell, Crystal, Options, Refusal};
 
 const CUBIC: [&str; 3] = ["-y,x,z", "z,x,y", "-x,-y,-z"];
 
@@ -56,4 +56,30 @@ fn a_million_reflections() {
     let crystal = cube(100.0, "x+1/2,y+1/2,z+1/2", 0);
     let absences = timed("a million reflections", || crystal.absences(&[50; 3]).unwrap());
     assert_eq!(absences.len(), (101usize.pow(3) + 1) / 2 - 1);
+}
+
+#[test]
+fn a_protein_still_answers_after_a_slipped_decimal_point() {
+    let cell = Cell { a: 150.0, b: 150.0, c: 300.0, alpha: 90.0, beta: 90.0, gamma: 120.0 };
+    let generators = ["x-y,x,z+1/6", "y,x,-z+1/3"].map(String::from);
+    let protein = Crystal::new(&cell, &generators, &[], &Options::default()).unwrap();
+    assert!(matches!(
+        timed("refusing 0.15 Å", || protein.absences_to_resolution(0.15)),
+        Err(stet::Error::Failed(Refusal::TooManyReflections {
+            size: 16_020_008_001,
+            limit: 200_000_000
+        }))
+    ));
+    let absences = timed("listing 1.5 Å", || protein.absences_to_resolution(1.5).unwrap());
+    assert_eq!(absences.len(), 334);
+}
+
+#[test]
+fn a_list_of_nine_million_is_refused_and_the_crystal_still_works() {
+    let salt = cube(5.64, "x,y+1/2,z+1/2", 0);
+    assert!(matches!(
+        timed("refusing 0.04 Å", || salt.absences_to_resolution(0.04)),
+        Err(stet::Error::Failed(Refusal::TooManyAbsences { limit: 5_000_000 }))
+    ));
+    assert_eq!(salt.absences_to_resolution(0.8).unwrap().len(), 1080);
 }
