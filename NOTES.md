@@ -1,6 +1,7 @@
 # Notes
 
 ## Open questions about the spec
+- **Should a search's limit allow for the number of operations?** It counts only reflections, and each one that isn't absent is tried against every operation. The defaults then allow about 80 s in a primitive cubic cell. They allow hours for a search by indices with L = 0 in a 500-fold supercell along c, where 100, 100, 0 already takes 5 s. The alternative is a faster search, which tries each rotation once.
 - **Should two decimal places be enough in a cell whose longest diagonal is over 30 Å?** By default they aren't always. In Fd-3m with a = 24.3 Å, 0.13, 0.13, 0.13 typed for 1/8, 1/8, 1/8 has copies 0.34 Å apart, and gives 32 sites and not 8. A `merge_distance` of 0.43 Å gives 8. The default stays at 0.3 Å, because a larger one would also merge more split sites, and covering every cell with edges of 25 Å would take 0.75 Å, which is the bond in H₂.
 - **Are supercells meant to be accepted?** Operations such as `x+1/5, y, z` close into a real crystal's group, in a cell that's larger than it needs to be. They're accepted, so a slip such as `y+1/3` for `y+1/2` shows up as extra lattice points and not as a refusal. With c = 150 Å, a threefold screw typed as `z+0.34` gives 150 operations and not 3. A `max_lattice_points` of 4 would refuse that one.
 - **Should a shift of two decimal places be taken for a twelfth?** It is, so that 0.33 and 0.17 work. But then a mirror that's really at 0.08, written `-x+0.16`, is put at 1/12, and in a 50 Å cell an atom on it appears twice. She has to write 0.160. The alternative is to ask for three places.

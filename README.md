@@ -68,6 +68,18 @@ Both lists are given whole or refused, and one that's exactly at a limit is give
 
 After a refusal the crystal works as before. A reduced crystal keeps the limits, and counts in its own indices. `absence`, which asks about one reflection, has neither limit.
 
+This is what the largest jobs that the defaults allow cost, on one core:
+
+| Job | Time | Memory |
+|-|-|-|
+| Searching 200 million reflections under 1 operation | 5 s | 3 MB |
+| The same under 12, by resolution: a protein of 150, 150 and 300 Å at 0.65 Å | 12 s | 3 MB |
+| The same under 48, by indices. That's the most that a primitive cell has | 80 s | 3 MB |
+| Listing 5 million absences of rock salt | 3.5 s | 1.25 GB |
+| Refusing a longer list of them | 3 s | 0.63 GB |
+
+A list takes about 250 bytes for each absence, so raise `max_absences` only as far as your memory allows. A reflection that isn't absent is tried against every operation. In a centered cell or a supercell most are absent, so a long search soon reaches `max_absences`. The exception is a search by indices that leaves out a supercell's absences, such as one with L = 0 in a supercell along c. Under 12,000 operations that takes over 0.1 ms a reflection, so the defaults allow one of hours.
+
 ## What's proved
 Each proof is about the calls that return. Overflow is checked at run time, and would reach Rust as an error. That a sound crystal is accepted at all is only tested.
 
@@ -86,4 +98,4 @@ Each proof is about the calls that return. Overflow is checked at run time, and 
 - **Known answers.** The tests have the orders, Wyckoff multiplicities and reflection conditions of 16 space groups, written from memory of International Tables and not compared with another program. They also have over 2,000 Niggli cells.
 - **A plain model.** Generated subgroups in slanted settings are compared with floating-point strains, sites, spacings and structure factors, and with their own reduced cells. Each atom's move is compared too, down to the smallest cell that's allowed. Their lists of absences are asked for with each limit just under, at and far over what's needed.
 - **Reading.** Every decimal shift of up to six places is tried.
-- **Extremes.** Needles, nearly flat cells and very slanted edges have to work or be refused. The Rust tests run the largest jobs, and share a crystal between threads.
+- **Extremes.** Needles, nearly flat cells and very slanted edges have to work or be refused. The Rust tests run the largest jobs, and share a crystal between threads. `sh slow/largest.sh` runs the one that takes over a minute.

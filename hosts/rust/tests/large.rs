@@ -83,3 +83,24 @@ fn a_list_of_nine_million_is_refused_and_the_crystal_still_works() {
     ));
     assert_eq!(salt.absences_to_resolution(0.8).unwrap().len(), 1080);
 }
+
+#[test]
+fn nearly_the_longest_list_that_the_defaults_allow() {
+    let salt = cube(5.64, "x,y+1/2,z+1/2", 0);
+    let absences = timed("five million absences", || salt.absences(&[93, 93, 94]).unwrap());
+    let (all_even, all_odd) = (93 * 93 * 95, 94 * 94 * 94);
+    assert_eq!(absences.len(), 187 * 187 * 189 - all_even - all_odd);
+}
+
+#[test]
+#[ignore = "it takes over a minute, so slow/largest.sh runs it"]
+fn nearly_the_largest_search_that_the_defaults_allow() {
+    // No reflection is absent, so each one is tried against all 48 operations.
+    let crystal = cube(100.0, "x,y,z", 0);
+    let absences = timed("199.5 million reflections", || crystal.absences(&[291, 292, 292]));
+    assert!(absences.unwrap().is_empty());
+    assert!(matches!(
+        crystal.absences(&[292; 3]),
+        Err(stet::Error::Failed(Refusal::TooManyReflections { size: 200_201_625, .. }))
+    ));
+}
