@@ -2,11 +2,6 @@
 
 ## Open questions about the spec
 - **Should a search's limit allow for the number of operations?** It counts only reflections, and each one that isn't absent is tried against every operation. The defaults then allow about 80 s in a primitive cubic cell. They allow hours for a search by indices with L = 0 in a 500-fold supercell along c, where 100, 100, 0 already takes 5 s. The alternative is a faster search, which tries each rotation once.
-- **Should two decimal places be enough in a cell whose longest diagonal is over 30 Å?** By default they aren't always. In Fd-3m with a = 24.3 Å, 0.13, 0.13, 0.13 typed for 1/8, 1/8, 1/8 has copies 0.34 Å apart, and gives 32 sites and not 8. A `merge_distance` of 0.43 Å gives 8. The default stays at 0.3 Å, because a larger one would also merge more split sites, and covering every cell with edges of 25 Å would take 0.75 Å, which is the bond in H₂.
-- **Are supercells meant to be accepted?** Operations such as `x+1/5, y, z` close into a real crystal's group, in a cell that's larger than it needs to be. They're accepted, so a slip such as `y+1/3` for `y+1/2` shows up as extra lattice points and not as a refusal. With c = 150 Å, a threefold screw typed as `z+0.34` gives 150 operations and not 3. A `max_lattice_points` of 4 would refuse that one.
-- **Should a shift of two decimal places be taken for a twelfth?** It is, so that 0.33 and 0.17 work. But then a mirror that's really at 0.08, written `-x+0.16`, is put at 1/12, and in a 50 Å cell an atom on it appears twice. She has to write 0.160. The alternative is to ask for three places.
-- **May merging move an atom further than `merge_distance`?** It may, where mirrors meet: in Fm-3m with a = 10 Å, an atom at 0.0573, 0.0361, 0.0149 moves 0.69 Å, and has 4 sites and not 192. Only `moved` tells her. The alternative is to refuse such an atom.
-- **What if two of the "unique" atoms are at equivalent places?** That's how a site with mixed occupancy is written, so each atom is copied on its own, and both appear.
 
 ## Rules that must always hold
 1. I get the whole group: my generators, every product of them, each once, and nothing else.
@@ -25,8 +20,10 @@
 - Coefficients and Miller indices go up to 100,000, and edges run from 0.000001 to 1,000,000 Å, so that nothing overflows. A cell whose volume is under a millionth of a·b·c counts as flat.
 - Every operation of the group has to fit the cell, and not just the generators. Fit is judged on the cell's shortest edges, so a refusal may name a vector such as `a+c`.
 - Distances, spacings and the reduced cell use the cell with its small misfit averaged out. `cell()` returns it as it was given.
+- Operations such as `x+1/5, y, z`, which make the cell a supercell, are accepted up to `max_lattice_points`. So a slip such as `y+1/3` for `y+1/2` shows up as extra lattice points, and not as a refusal.
 - A lattice that repeats in less than three times `merge_distance` (0.9 Å by default) is refused, since that usually means a mistyped shift.
-- An atom whose copies are within `merge_distance` moves to their center, again if that brings more within reach. So near a point where several mirrors meet, it can move up to 2.32 times `merge_distance` (0.7 Å by default), and an atom whose true copies are under twice that far apart can be merged by its rounding. If the operations that make those copies share no point, the atom is refused.
+- An atom whose copies are within `merge_distance` moves to their center, again if that brings more within reach. So near a point where several mirrors meet, it can move up to 2.32 times `merge_distance` (0.7 Å by default), and `moved` says how far. An atom whose true copies are under twice that far apart can be merged by its rounding. If the operations that make those copies share no point, the atom is refused.
+- Two atoms that are given at equivalent places both appear, each with all its copies. That's how a site with mixed occupancy is written.
 - Coordinates of up to six decimal places are kept exactly, and others to about 10⁻¹⁰. Any finite coordinate is brought into the cell.
 - The reduced cell keeps the origin and the hand. Its lattice comes from the cell and the centering operations, and not from any extra repeat that the atoms happen to have. Dot products within 10⁻⁵ of the shortest edge squared count as equal, and a cell that's already reduced is left as it is.
 - Absences are the general ones, which hold whatever the atoms are. A reflection that's missing only because of where the atoms sit, such as diamond's 222, isn't called absent.
