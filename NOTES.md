@@ -14,7 +14,7 @@
 8. A list is refused for its size only when the search or the list really is over its limit. The limits change no other answer.
 
 ## Other rules
-- An operation may have capitals, spaces of any kind, a true minus sign, its terms in any order, and whole coefficients such as `2x` or `2*x`.
+- An operation may have capitals, spaces of any kind, a true minus sign or an en dash for any minus, its terms in any order, and whole coefficients such as `2x` or `2*x`.
 - Shifts are exact. A fraction's denominator has to divide 9,009,000,000, as every number up to 16 does, and 24, 48 and a million. Any other, such as 1/17, is refused and not rounded.
 - A decimal shift of two or more places that is a third, a sixth or a twelfth, rounded or cut short, means that fraction: 0.33, 0.667, 0.0833. Only the first six places are compared, and zeros count, so 0.16 is a sixth and 0.160 isn't. Any other means exactly what it says, and is refused if it needs more than six places.
 - Coefficients and Miller indices go up to 100,000, and edges run from 0.000001 to 1,000,000 Å, so that nothing overflows. A cell whose volume is under a millionth of a·b·c counts as flat.
