@@ -35,8 +35,8 @@ const digits = ascii_set("0123456789")
 const exact_places = 6
 
 pub fn parse(text: Str) -> Operation fails Flaw {
-  // Text that's copied from a paper has a true minus sign.
-  plain = text.lower_ascii().replace("−", "-")
+  // Text that's copied from a paper has a true minus sign or an en dash.
+  plain = text.lower_ascii().replace("\u{2212}", "-").replace("\u{2013}", "-")
   [first, second, third] = plain.split(',').list() else fail Flaw.not_three_parts
   x = parse_part(first)
   y = parse_part(second)

@@ -12,6 +12,7 @@ test tidied {
   "1/2-X,+Y,1/2+Z"                => "-x+1/2, y, z+1/2"
   "  - x + 1 / 2 ,\ty , z "       => "-x+1/2, y, z"
   "−x, −y, −z"                    => "-x, -y, -z"
+  "–x, y–1/2, 1/4–z"              => "-x, y+1/2, -z+1/4"
   "x-1/4, y+1, z+7/2"             => "x+3/4, y, z+1/2"
   "-y+x, 2y, 3*z-x"               => "x-y, 2y, -x+3z"
   "x+x, y+1/4+1/4, z+17/34"       => "2x, y+1/2, z+1/2"
@@ -27,6 +28,13 @@ test "any kind of space may stand where a plain one may" {
   space = each(" ", "\u{a0}", "\u{2009}", "\u{202f}", "\u{3000}")
   expect tidied(" - x , 2 * y + 1 / 2 , z + 0.25 ".replace(" ", space)) == "-x, 2y+1/2, z+1/4"
   expect parse("x+1{space}2, y, z") fails :unexpected("2")
+}
+
+test "a true minus sign or an en dash may stand where a hyphen may, and nowhere else" {
+  minus = each("\u{2212}", "\u{2013}")
+  expect tidied("-1/3-x, - 2*y - 0.25, x-y-z".replace("-", minus)) == "-x+2/3, -2y+3/4, x-y-z"
+  expect parse("x{minus}, y, z") fails :missing_term
+  expect parse("x{minus}{minus}y, y, z") fails :unexpected("-y")
 }
 
 test "what isn't an operation is refused for the right reason" {
