@@ -112,6 +112,8 @@ proof fn drift_rises(turn: Int, minors: Int, a: Int, b: Int, c: Int, d: Int) {
   } else {
     (bend, spread) = (d - c - b + a, (turn + 1) * (turn - 3))
     prove 2 * rise == bend * bend + spread * ((c - b) * (c - b))
+
+    // The spread is never negative, so neither is the rise.
     prove spread > 0 or turn == -1 or turn == 3
     square_is_positive(bend)
     if spread > 0 { mul_monotonic(1, spread, (c - b) * (c - b)) }
