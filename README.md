@@ -78,7 +78,7 @@ This is what the largest jobs that the defaults allow cost, on one core:
 | Listing 5 million absences of rock salt | 3.5 s | 1.25 GB |
 | Refusing a longer list of them | 3 s | 0.63 GB |
 
-A list takes about 250 bytes for each absence, so raise `max_absences` only as far as your memory allows. A reflection that isn't absent is tried against every operation. In a centered cell or a supercell most are absent, so a long search soon reaches `max_absences`. The exception is a search by indices that leaves out a supercell's absences, such as one with L = 0 in a supercell along c. Under 12,000 operations that takes over 0.1 ms a reflection, so the defaults allow one of hours.
+A list takes about 250 bytes for each absence, so raise `max_absences` only as far as your memory allows. A reflection that isn't absent is tried against every operation. In a centered cell or a supercell at least half are absent, so a long search soon reaches `max_absences`. The exception is a search by indices that leaves out a supercell's absences, such as one with L = 0 in a supercell along c. Under 12,000 operations that takes over 0.1 ms a reflection, so the defaults allow one of hours.
 
 ## What's proved
 Each proof is about the calls that return. Overflow is checked at run time, and would reach Rust as an error. That a sound crystal is accepted at all is only tested.
