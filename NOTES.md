@@ -1,7 +1,7 @@
 # Notes
 
 ## Open questions about the spec
-- **Should a search's limit allow for the number of operations?** It counts only reflections, and each one that isn't absent is tried against every operation. The defaults then allow about 80 s in a primitive cubic cell. They allow hours for a search by indices with L = 0 in a 500-fold supercell along c, where 100, 100, 0 already takes 5 s. The alternative is a faster search, which tries each rotation once.
+None.
 
 ## Rules that must always hold
 1. I get the whole group: my generators, every product of them, each once, and nothing else.
@@ -12,6 +12,9 @@
 6. The reduced cell holds the same crystal: the same lattice, the same atoms, the same symmetry and the same hand.
 7. I get the whole list of absences or a refusal, and never a list that's cut short.
 8. A list is refused for its size only when the search or the list really is over its limit. The limits change no other answer.
+9. A reflection, however high its indices, breaks a listed condition exactly when it's called absent.
+10. The operation that I'm shown for a test is in my group, and forces every reflection of the class that fails that test.
+11. The same symmetry on the same axes gives the same conditions, in the same words and order, whatever its origin and generators. Only the operations that are named may differ.
 
 ## Other rules
 - An operation may have capitals, spaces of any kind, a true minus sign or an en dash for any minus, its terms in any order, and whole coefficients such as `2x` or `2*x`.
@@ -28,3 +31,11 @@
 - The reduced cell keeps the origin and the hand. Its lattice comes from the cell and the centering operations, and not from any extra repeat that the atoms happen to have. Dot products within 10⁻⁵ of the shortest edge squared count as equal, and a cell that's already reduced is left as it is.
 - Absences are the general ones, which hold whatever the atoms are. A reflection that's missing only because of where the atoms sit, such as diamond's 222, isn't called absent.
 - If several operations force an absence, centering is named first, and otherwise the earliest in `operations()`.
+- The limit on a search counts reflections alone, however many operations each one is tried against.
+- Conditions are listed for `hkl` if the cell has more than one lattice point, for the zone of each glide plane that forces an absence that centering doesn't, and for the row of each such screw axis. Atoms and limits play no part in them.
+- A condition's tests allow exactly what the operations that leave its whole class alone allow. None follows from the others, and a row has just one.
+- A test names the earliest centering translation that forces all that fails it, or else the earliest glide plane for a zone, or screw axis for a row.
+- Tests with small coefficients are preferred, which goes by the largest and then by their sum. Next come few letters, few minus signs, minus signs that are late among the written terms, and early letters. Of tests that differ only in their divisor, the larger is preferred, so it's `k=6n` and not `k=3n, k=2n`.
+- Of all the tests that hold for a class, the least preferred are dropped first, for as long as they follow from the rest. Those that are left are written with larger divisors first, and otherwise in order of preference.
+- In a zone that no indices can name, a test may use all three letters, and its divisor is the least that will do.
+- The request about one reflection takes indices up to 100,000, as `absence` does. The conditions themselves hold for any indices, and a row's first reflection may be past that.
