@@ -32,7 +32,7 @@ pub fn scaled(v: Vector, factor: Int) -> Vector { [v[0] * factor, v[1] * factor,
 
 pub fn dot(u: Vector, v: Vector) -> Int { u[0] * v[0] + u[1] * v[1] + u[2] * v[2] }
 
-fn cross(u: Vector, v: Vector) -> Vector {
+pub fn cross(u: Vector, v: Vector) -> Vector {
   [u[1] * v[2] - u[2] * v[1], u[2] * v[0] - u[0] * v[2], u[0] * v[1] - u[1] * v[0]]
 }
 

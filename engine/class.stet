@@ -1,0 +1,93 @@
+// The classes of reflections that conditions are about, and their names.
+
+import ./matrix { Axis, Matrix, Vector }
+import ./notation
+
+// The reflections whose indices some operation leaves alone. An axis or a first reflection has no
+// common factor, and its first nonzero number is positive.
+pub type ReflectionClass =
+  // Every reflection.
+  | all
+  // Those with hu + kv + lw = 0, for the axis [u v w].
+  | zone(axis: Vector)
+  // The multiples of this reflection.
+  | row(first: Vector)
+
+// Returns the reflections whose indices a rotation leaves alone, or none if that's only (0 0 0).
+pub fn fixed_by(rotation: Matrix) -> ReflectionClass? {
+  // They're the ones at right angles to each column of the rotation less the identity.
+  columns = matrix.transposed(rotation)
+  [a, b, c] =
+    matrix.map([0, 1, 2], i => matrix.add(columns[i], matrix.scaled(matrix.identity[i], -1)))
+  if matrix.determinant([a, b, c]) != 0 { return none }
+
+  crosses = [matrix.cross(a, b), matrix.cross(a, c), matrix.cross(b, c)]
+  if crosses.first_where(v => v != [0, 0, 0]) is some(v) { return :row(primitive(v)) }
+  if [a, b, c].first_where(v => v != [0, 0, 0]) is some(v) { return :zone(primitive(v)) }
+  ReflectionClass.all
+}
+
+// Returns the shortest whole vector on the same line whose first nonzero number is positive.
+fn primitive(v: Vector) -> Vector {
+  require v != [0, 0, 0]
+
+  matrix.divided_vector(v, v[0].gcd(v[1]).gcd(v[2]) * v[first_nonzero(v)].sign())
+}
+
+fn first_nonzero(v: Vector) -> Axis {
+  if v[0] != 0 { 0 } else if v[1] != 0 { 1 } else { 2 }
+}
+
+pub fn ReflectionClass.has(self, hkl: Vector) -> Bool {
+  match self {
+    :all => true
+    :zone(axis) => matrix.dot(hkl, axis) == 0
+    :row(first) => matrix.cross(hkl, first) == [0, 0, 0]
+  }
+}
+
+// Returns the index that a zone's name gives in terms of the other two, if there is one.
+pub fn dependent_index(axis: Vector) -> Axis? { axis.find_last_where(n => n.abs() == 1) }
+
+// Returns the index that a row's name uses. It's the earliest that gives the others by whole
+// coefficients, or else by fractions.
+pub fn free_index(first: Vector) -> Axis {
+  first.find_where(n => n.abs() == 1) else first_nonzero(first)
+}
+
+const letters = "hkl"
+
+ReflectionClass is Shown {
+  fn text(self) -> Text {
+    match self {
+      :all => letters
+      :zone(axis) => zone_name(axis)
+      :row(first) => row_name(first)
+    }
+  }
+}
+
+fn zone_name(axis: Vector) -> Text {
+  dependent = dependent_index(axis) else return "{letters} with {sum_of(axis)}=0"
+  var parts = matrix.identity
+  parts[dependent] = matrix.add(parts[dependent], matrix.scaled(axis, -axis[dependent]))
+  joined(parts.map(part => sum_of(part)))
+}
+
+fn row_name(first: Vector) -> Text {
+  free = free_index(first)
+  joined(first.map(n => {
+    common = n.gcd(first[free]) * first[free].sign()
+    numerator = sum_of(matrix.scaled(matrix.identity[free], n / common))
+    if common == first[free] { numerator } else { "{numerator}/{first[free] / common}" }
+  }))
+}
+
+// Writes a sum of indices, such as `2h+l`.
+pub fn sum_of(coefficients: Vector) -> Text {
+  if coefficients == [0, 0, 0] { "0" } else { notation.combination(coefficients, letters) }
+}
+
+fn joined(parts: [Text]) -> Text {
+  if parts.all(part => part.size == 1) { parts.join("") } else { "({parts.join(", ")})" }
+}
