@@ -54,3 +54,37 @@ fn bezout(a: Int, b: Int) -> (Int, Int) {
 pub fn order_of(shift: Point) -> Int {
   steps_per_edge / steps_per_edge.gcd(shift[0]).gcd(shift[1]).gcd(shift[2])
 }
+
+// Returns every sum of the shifts and their multiples. A reflection that they all leave in phase is
+// left in phase by these too, and there's no other shift of which that's always so.
+pub fn sums_of(shifts: [Point]) -> Set<Point> {
+  var sums = Set<Point>.of([[0, 0, 0]])
+  for shift in shifts {
+    earlier = sums.keys()
+    var multiple = shift
+    while not sums.has(multiple) {
+      for sum in earlier { sums.add(operation.wrapped(matrix.add(sum, multiple))) }
+      multiple = operation.wrapped(matrix.add(multiple, shift))
+    }
+  }
+
+  sums
+}
+
+// Drops each shift that's a sum of those that are left, beginning with the last.
+pub fn without_sums(shifts: [Point]) -> List<Point> {
+  // Most are sums of earlier ones, and it's much quicker to leave those out first.
+  var kept = List<Point>(), sums = sums_of([])
+  for shift in shifts {
+    if sums.has(shift) { continue }
+    kept.push(shift)
+    sums = sums_of(kept)
+  }
+
+  for at in reverse 0..kept.size {
+    others = kept[..at] + kept[at + 1..]
+    if sums_of(others).has(kept[at]) { kept = others }
+  }
+
+  kept
+}

@@ -1,0 +1,100 @@
+// Derives the reflection conditions from the operations, with no search of the reflections.
+//
+// An operation that leaves a class alone allows just the reflections that its shift leaves in
+// phase, which is a congruence. A condition keeps a few of those, from which all the rest follow.
+
+import ./absence { Cause }
+import ./class { ReflectionClass }
+import ./congruence { Congruence }
+import ./matrix { Vector }
+import ./operation { Operation, Point }
+import ./phase
+
+// What a reflection of a class needs in order to be allowed. It prints as `0kl: k+l=4n, k=2n`.
+pub data Condition {
+  class: ReflectionClass,
+  // It has to pass them all. Larger divisors come first.
+  tests: List<Test>,
+}
+
+Condition is Shown {
+  fn text(self) -> Text { "{@class}: {@tests.map(each => "{each}").join(", ")}" }
+}
+
+// A reflection passes if its h, k and l, times the coefficients, add up to a multiple of the
+// divisor. It prints as `k+l=4n`.
+pub data Test {
+  coefficients: Vector,
+  divisor: Int,
+  // An operation of the group that forces every reflection of the class that fails.
+  operation: Operation,
+  // What kind of operation that is.
+  cause: Cause,
+} where divisor > 0
+
+Test is Shown {
+  fn text(self) -> Text { "{@congruence()}" }
+}
+
+fn Test.congruence(self) -> Congruence {
+  Congruence { coefficients: @coefficients, divisor: @divisor }
+}
+
+// Returns the condition of each class that has one, in no particular order.
+fn derive(operations: [Operation]) -> List<Condition> {
+  centering = operations.filter(op => op.is_translation())
+  var conditions = List<Condition>()
+  for fixed, own in operations.group_by(op => class.fixed_by(op.rotation)) {
+    reflections = fixed else continue
+    inherited = if reflections == :all { centering[..0] } else { centering[..] }
+    if condition_for(reflections, inherited, own) is some(found) { conditions.push(found) }
+  }
+
+  conditions
+}
+
+// Returns a class's condition, or none if its own operations force nothing that the inherited ones
+// don't.
+//
+// A row is also left alone by the glide planes that contain it. Those can at most halve what
+// centering allows, and where they're there, that's also all that a screw axis can do. So they add
+// nothing to a row that's listed.
+fn condition_for(
+  reflections: ReflectionClass,
+  inherited: [Operation],
+  own: [Operation],
+) -> Condition? {
+  operations = inherited + own
+  shifts = operations.map(op => phase.visible_part(op.shift, reflections))
+  known = phase.sums_of(shifts[..inherited.size])
+  if shifts.all(shift => known.has(shift)) { return none }
+
+  preferred =
+    Set.of(shifts).keys().sorted_by(shift => congruence.for_shift(shift, reflections).rank())
+  tests = phase.without_sums(preferred).map(shift => {
+    Congruence { coefficients, divisor } = congruence.for_shift(shift, reflections)
+    op = operations[first_that_implies(shift, shifts)]
+    Test { coefficients, divisor, operation: op, cause: cause_of(op) }
+  })
+
+  Condition { class: reflections, tests: tests.sorted_by(each => -each.divisor) }
+}
+
+// Returns the position of the first shift that has this one among its multiples.
+fn first_that_implies(wanted: Point, shifts: [Point]) -> Size {
+  // If a shift won't do, nor will its multiples. Skipping those keeps a long supercell quick.
+  var useless = Set<Point>()
+  for at, shift in shifts {
+    if useless.has(shift) { continue }
+    multiples = phase.sums_of([shift])
+    if multiples.has(wanted) { return at }
+    useless.add_all(multiples)
+  }
+
+  panic("the shift is one of them")
+}
+
+fn cause_of(op: Operation) -> Cause {
+  if op.is_translation() { return :centering }
+  if matrix.determinant(op.rotation) > 0 { :screw_axis } else { :glide_plane }
+}
