@@ -4,6 +4,7 @@
 import ./engine/absence { Absence, IndexLimits, Reflection }
 import ./engine/basis { Basis }
 import ./engine/cell { Cell, Metric }
+import ./engine/condition { Family }
 import ./engine/fit
 import ./engine/group { Group }
 import ./engine/matrix
@@ -430,3 +431,8 @@ spec fn Crystal.are_limits_for(self, limits: IndexLimits, spacing: F64) -> Bool 
     )
   }
 }
+
+// Returns the reflection conditions, such as `0kl: k+l=4n, k=2n`, in families of classes that the
+// group carries into one another. `hkl` comes first, then zones, then rows. There's no search, so
+// the limits on absences don't apply.
+export fn Crystal.conditions(self) -> List<Family> { condition.list(@group) }

@@ -46,6 +46,28 @@ pub fn ReflectionClass.has(self, hkl: Vector) -> Bool {
   }
 }
 
+// Returns the class that a rotation carries this one into.
+pub fn ReflectionClass.carried_by(self, rotation: Matrix) -> ReflectionClass {
+  match self {
+    :all => :all
+    :zone(axis) => :zone(primitive(matrix.times_column(rotation, axis)))
+    :row(first) => :row(primitive(matrix.row_times(first, rotation)))
+  }
+}
+
+// Returns what classes are listed by. `hkl` comes first, then zones, then rows. Among those,
+// shorter names come first, and then ASCII order.
+pub fn ReflectionClass.place(self) -> (Int, Int, Text) {
+  name = "{self}"
+  kind = match self {
+    :all => 0
+    :zone(_) => 1
+    :row(_) => 2
+  }
+
+  (kind, name.size, name)
+}
+
 // Returns the index that a zone's name gives in terms of the other two, if there is one.
 pub fn dependent_index(axis: Vector) -> Axis? { axis.find_last_where(n => n.abs() == 1) }
 

@@ -6,9 +6,18 @@
 import ./absence { Cause }
 import ./class { ReflectionClass }
 import ./congruence { Congruence }
-import ./matrix { Vector }
+import ./group { Group }
+import ./matrix { Matrix, Vector }
 import ./operation { Operation, Point }
 import ./phase
+
+// The conditions of classes that the group carries into one another.
+pub data Family {
+  // There's at least one. Shorter names come first, and then ASCII order.
+  members: List<Condition>,
+  // Whether these are rows, and `hkl` and the zones already rule out all that they do.
+  is_implied: Bool,
+}
 
 // What a reflection of a class needs in order to be allowed. It prints as `0kl: k+l=4n, k=2n`.
 pub data Condition {
@@ -38,6 +47,42 @@ Test is Shown {
 
 fn Test.congruence(self) -> Congruence {
   Congruence { coefficients: @coefficients, divisor: @divisor }
+}
+
+// Returns the first test that a reflection fails, or none if it passes them or is of another class.
+fn Condition.failed_test(self, hkl: Vector) -> Test? {
+  if not @class.has(hkl) { return none }
+  try @tests.first_where(each => not each.congruence().allows(hkl))
+}
+
+// Returns every condition, in families that are in the order of their first members.
+pub fn list(symmetry: Group) -> List<Family> {
+  conditions = derive(symmetry.operations).sorted_by(found => found.class.place())
+  wider = conditions.filter(found => found.class is not :row(_))
+  rotations = symmetry.rotations()
+  conditions
+    .group_by(found => first_relative(found.class, rotations))
+    .values()
+    .map(members => Family { members, is_implied: is_implied_row(members[0], wider) })
+}
+
+fn first_relative(reflections: ReflectionClass, rotations: [Matrix]) -> ReflectionClass {
+  relatives = rotations.map(rotation => reflections.carried_by(rotation))
+  relatives.min_by(relative => relative.place()) else panic("there's the identity")
+}
+
+fn is_implied_row(row: Condition, wider: [Condition]) -> Bool {
+  :row(first) = row.class else return false
+
+  // What the wider conditions allow of the row also comes at even steps, so it's enough that they
+  // rule out every reflection before the first that the row allows.
+  var hkl = first
+  while row.failed_test(hkl) is not none {
+    if wider.all(other => other.failed_test(hkl) is none) { return false }
+    hkl = matrix.add(hkl, first)
+  }
+
+  true
 }
 
 // Returns the condition of each class that has one, in no particular order.
