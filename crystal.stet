@@ -4,7 +4,7 @@
 import ./engine/absence { Absence, IndexLimits, Reflection }
 import ./engine/basis { Basis }
 import ./engine/cell { Cell, Metric }
-import ./engine/condition { Family }
+import ./engine/condition { Breach, Family }
 import ./engine/fit
 import ./engine/group { Group }
 import ./engine/matrix
@@ -436,3 +436,10 @@ spec fn Crystal.are_limits_for(self, limits: IndexLimits, spacing: F64) -> Bool 
 // group carries into one another. `hkl` comes first, then zones, then rows. There's no search, so
 // the limits on absences don't apply.
 export fn Crystal.conditions(self) -> List<Family> { condition.list(@group) }
+
+// Returns the first of `conditions()` that the reflection (h k l) breaks, and the first test there
+// that it fails, or none if symmetry allows it. This may name another operation than `absence`
+// does.
+export fn Crystal.broken_condition(self, reflection: Reflection) -> Breach? {
+  condition.first_breach(reflection, @conditions())
+}

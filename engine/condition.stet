@@ -3,7 +3,7 @@
 // An operation that leaves a class alone allows just the reflections that its shift leaves in
 // phase, which is a congruence. A condition keeps a few of those, from which all the rest follow.
 
-import ./absence { Cause }
+import ./absence { Cause, Reflection }
 import ./class { ReflectionClass }
 import ./congruence { Congruence }
 import ./group { Group }
@@ -45,6 +45,9 @@ Test is Shown {
   fn text(self) -> Text { "{@congruence()}" }
 }
 
+// A condition that a reflection breaks, and the first of its tests that the reflection fails.
+pub data Breach { condition: Condition, failed_test: Test }
+
 fn Test.congruence(self) -> Congruence {
   Congruence { coefficients: @coefficients, divisor: @divisor }
 }
@@ -53,6 +56,19 @@ fn Test.congruence(self) -> Congruence {
 fn Condition.failed_test(self, hkl: Vector) -> Test? {
   if not @class.has(hkl) { return none }
   try @tests.first_where(each => not each.congruence().allows(hkl))
+}
+
+// Returns the first condition in the list that a reflection breaks, or none if it's allowed.
+pub fn first_breach(hkl: Reflection, families: [Family]) -> Breach? {
+  for family in families {
+    for member in family.members {
+      if member.failed_test(hkl) is some(failed_test) {
+        return Breach { condition: member, failed_test }
+      }
+    }
+  }
+
+  none
 }
 
 // Returns every condition, in families that are in the order of their first members.

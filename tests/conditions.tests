@@ -1,6 +1,7 @@
 // Reflection conditions that are known from the tables, or were worked out by hand.
 
 import /crystal { Atom, Crystal }
+import /engine/absence { Reflection }
 import /engine/cell { Cell }
 import /engine/condition { Condition }
 import /engine/options { Options }
@@ -133,4 +134,35 @@ test "on slanted axes, a zone that no indices can name is given by its equation"
   expect families(slanted()) == ["hkl with 2h+3k=0: l=2n", "(-2k, k, 0): k=2n"]
   expect slanted().conditions().map(family => family.members[0].class)
     == [:zone([2, 3, 0]), :row([2, -1, 0])]
+}
+
+fn first_failure(crystal: Crystal, reflection: Reflection) -> Text {
+  breach = crystal.broken_condition(reflection) else return "none"
+  "{breach.failed_test} in {breach.condition.class}"
+}
+
+test first_failure {
+  monoclinic(), [2, 0, -3]     => "l=2n in h0l"
+  monoclinic(), [0, 99_999, 0] => "k=2n in 0k0"
+  monoclinic(), [1, 1, 1]      => "none"
+  monoclinic(), [0, 0, 0]      => "none"
+  spinel(), [1, 1, 0]          => "h+l=2n in hkl"
+  spinel(), [2, 0, 0]          => "h+l=4n in h0l"
+  spinel(), [0, 0, 99_998]     => "k+l=4n in 0kl"
+  spinel(), [2, 2, 2]          => "none"
+  spinel(), [4, 0, 0]          => "none"
+  garnet(), [2, 2, 2]          => "2h+l=4n in hhl"
+  slanted(), [3, -2, 1]        => "l=2n in hkl with 2h+3k=0"
+  slanted(), [2, -1, 0]        => "k=2n in (-2k, k, 0)"
+  slanted(), [3, -2, 2]        => "none"
+  slanted(), [4, -2, 0]        => "none"
+}
+
+test "a broken condition may name another operation than the absence's explanation" {
+  crystal = grown(cell_of(5.0, 6.0, 7.0), Sample.pnma.generators)
+  breach = crystal.broken_condition([1, 0, 0]) else panic("it's absent")
+  expect "{breach.condition}" == "hk0: h=2n"
+  expect breach.failed_test.cause == :glide_plane
+  expect "{breach.failed_test.operation}" == "x+1/2, y, -z+1/2"
+  expect crystal.absence([1, 0, 0])?.cause == :screw_axis
 }
