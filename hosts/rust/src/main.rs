@@ -1,6 +1,6 @@
 //! A small caller, which prints what a viewer would draw for rutile.
 use std::{error::Error, process::ExitCode};
-use stet_crystal::{Atom, Cell, Crystal, Options};
+use stet_crystal::{Atom, Breach, Cell, Crystal, Options};
 
 fn show() -> Result<(), Box<dyn Error>> {
     let cell = Cell { a: 4.594, b: 4.594, c: 2.959, alpha: 90.0, beta: 90.0, gamma: 90.0 };
@@ -26,6 +26,16 @@ fn show() -> Result<(), Box<dyn Error>> {
 
     let Cell { a, b, c, alpha, beta, gamma } = crystal.reduced_cell()?.cell;
     println!("Reduced cell\n  {a:.3} {b:.3} {c:.3} Å, {alpha:.2}° {beta:.2}° {gamma:.2}°");
+
+    println!("Reflection conditions");
+    for family in crystal.conditions()? {
+        let members: Vec<String> = family.members.iter().map(ToString::to_string).collect();
+        println!("  {}{}", members.join("; "), if family.is_implied { "  (implied)" } else { "" });
+    }
+    if let Some(Breach { condition, failed_test }) = crystal.broken_condition(&[1, 0, 0])? {
+        let (class, operation) = (condition.class, &failed_test.operation);
+        println!("  (1 0 0) first fails {failed_test} in {class}, because of {operation}");
+    }
 
     println!("Absences to 1.5 Å, without negative indices");
     for absence in crystal.absences_to_resolution(1.5)? {

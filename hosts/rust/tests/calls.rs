@@ -1,6 +1,6 @@
 //! Calls the built library as a viewer would.
 use stet_crystal::{
-    stet, Atom, Cause, Cell, Crystal, Distortion, Options, Refusal, STEPS_PER_EDGE,
+    stet, Atom, Cause, Cell, Crystal, Distortion, Options, ReflectionClass, Refusal, STEPS_PER_EDGE,
 };
 
 fn boxed(a: f64, b: f64, c: f64) -> Cell {
@@ -69,9 +69,30 @@ fn an_absence_arrives_with_its_operation() {
 }
 
 #[test]
+fn a_condition_arrives_as_numbers_and_as_text() {
+    let crystal = grow(boxed(5.0, 6.0, 7.0), &["-x,y+1/2,-z+1/2", "-x,-y,-z"], &[]).unwrap();
+    let families = crystal.conditions().unwrap();
+    assert_eq!(families.len(), 2);
+    let (zone, row) = (&families[0].members[0], &families[1].members[0]);
+    assert_eq!(zone.to_string(), "h0l: l=2n");
+    assert_eq!(zone.class, ReflectionClass::Zone { axis: [0, 1, 0] });
+    assert_eq!((zone.tests[0].coefficients, zone.tests[0].divisor), ([0, 0, 1], 2));
+    assert_eq!(zone.tests[0].cause, Cause::GlidePlane);
+    assert_eq!(zone.tests[0].operation.to_string(), "x, -y+1/2, z+1/2");
+    assert_eq!(row.class, ReflectionClass::Row { first: [0, 1, 0] });
+    assert!(!families[1].is_implied);
+
+    let breach = crystal.broken_condition(&[0, 99_999, 0]).unwrap().unwrap();
+    assert_eq!(&breach.condition, row);
+    assert_eq!(breach.failed_test.to_string(), "k=2n");
+    assert_eq!(crystal.broken_condition(&[1, 1, 1]).unwrap(), None);
+}
+
+#[test]
 fn an_index_out_of_range_is_rejected_and_the_crystal_still_works() {
     let crystal = grow(boxed(5.0, 6.0, 7.0), &["-x,y+1/2,-z"], &[]).unwrap();
     assert!(crystal.absence(&[0, i64::MAX, 0]).is_err());
+    assert!(crystal.broken_condition(&[0, i64::MAX, 0]).is_err());
     assert!(crystal.absences(&[1, -1, 1]).is_err());
     assert!(crystal.absence(&[0, 99_999, 0]).unwrap().is_some());
 }
@@ -115,7 +136,8 @@ fn threads_that_share_a_crystal_get_the_same_answers() {
     let salt = grow(boxed(5.64, 5.64, 5.64), &generators, &[[0.0; 3], [0.5; 3]]).unwrap();
     let answers = || {
         let reduced = salt.reduced().unwrap();
-        (salt.fill().unwrap(), reduced.fill().unwrap(), salt.absences(&[4; 3]).unwrap())
+        let absences = (salt.absences(&[4; 3]).unwrap(), salt.conditions().unwrap());
+        (salt.fill().unwrap(), reduced.fill().unwrap(), absences)
     };
     let alone = answers();
     std::thread::scope(|scope| {
