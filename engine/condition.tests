@@ -45,3 +45,13 @@ test blamed {
   // A glide plane isn't named for a row.
   "x,-y,z+1/2; -x,y,z", "00l"              => "l=2n by screw_axis -x, -y, z+1/2"
 }
+
+test "a zone's and a row's numbers may be as large as an operation's coefficients" {
+  glide = "-49998x-49999y+49999z+1/2, -30011x-30010y+30011z, -80008x-80008y+80009z+1/2"
+  name = "hkl with 49999h+30011k+80008l=0"
+  expect words_for(glide, name) == "{name}: h+l=2n"
+
+  screw = "49998x+30010y+80007z+1/4, 49999x+30009y+80007z+1/4, -49999x-30010y-80008z-1/4"
+  row = "(h, 30010h/49999, 80007h/49999)"
+  expect words_for(screw, row) == "{row}: h=99998n"
+}

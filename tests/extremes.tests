@@ -28,6 +28,15 @@ fn is_sound(cell: Cell, generators: [Text], edit rng: random.Rng) -> Bool {
     and crystal.fill().all(orbit => orbit.moved >= 0.0)
     and crystal.fill().map(orbit => orbit.sites.size)
       == reduced.fill().map(orbit => orbit.sites.size * copies)
+    and outline(crystal) == outline(reduced)
+}
+
+// Returns what no choice of axes changes about the zones and the rows that have conditions.
+fn outline(crystal: Crystal) -> List<(Bool, Int, Bool)> {
+  crystal.conditions()
+    .filter(family => family.members[0].class != :all)
+    .map(family => (family.members[0].class is :row(_), family.members.size, family.is_implied))
+    .sorted()
 }
 
 test "needles, plates and nearly flat cells" (seed: u32) {

@@ -1,6 +1,6 @@
 //! Runs the largest jobs that a viewer is likely to have. Add `-- --nocapture` to see their times.
-use std::time::Instant;
-use stet_crystal::{stet, Atom, Cell, Crystal, Options, Refusal};
+use std::time::{Duration, Instant};
+use stet_crystal::{stet, Atom, Cell, Crystal, Family, Options, Refusal};
 
 const CUBIC: [&str; 3] = ["-y,x,z", "z,x,y", "-x,-y,-z"];
 
@@ -49,6 +49,53 @@ fn the_largest_supercell_that_the_defaults_allow() {
     assert!((reduced.cell().unwrap().a - 10.0).abs() < 1e-9);
     let absences = timed("listing their absences", || crystal.absences(&[24; 3]).unwrap());
     assert_eq!(absences.len(), 49usize.pow(3) - 7usize.pow(3));
+}
+
+fn within_a_second<T>(what: &str, job: impl FnOnce() -> T) -> T {
+    let start = Instant::now();
+    let result = timed(what, job);
+    assert!(start.elapsed() < Duration::from_secs(1));
+    result
+}
+
+fn first_members(families: &[Family]) -> Vec<String> {
+    families.iter().map(|family| family.members[0].to_string()).collect()
+}
+
+/// P6cc on axes where no indices can name any of its six zones, in a supercell along c. Choosing
+/// the tests of such a zone takes longest, and more so the larger their divisors are.
+fn slanted_needle(lattice_points: i64) -> Crystal {
+    let (a, b, c) = (5.0 * 39f64.sqrt(), 5.0 * 79f64.sqrt(), 2.0 * lattice_points as f64);
+    let gamma = (55.5 / (39.0 * 79f64).sqrt()).acos().to_degrees();
+    let cell = Cell { a, b, c, alpha: 90.0, beta: 90.0, gamma };
+    let generators =
+        ["-55x-79y,39x+56y,z".to_string(), format!("35x+51y,-24x-35y,z+1/{}", 2 * lattice_points)];
+    let options = Options { max_lattice_points: lattice_points, ..Options::default() };
+    Crystal::new(&cell, &generators, &[], &options).unwrap()
+}
+
+#[test]
+fn conditions_take_under_a_second_in_the_largest_supercells_that_the_defaults_allow() {
+    let needle = ["hkl: l=504n", "hkl with 3h-2k=0: l=1008n", "hkl with 4h-3k=0: l=1008n"];
+    for (crystal, expected) in [
+        (cube(32.0, "x+1/8,y,z", 0), &["hkl: h=8n, k=8n, l=8n"][..]),
+        (slanted_needle(504), &needle),
+    ] {
+        let families =
+            within_a_second("a supercell's conditions", || crystal.conditions().unwrap());
+        assert_eq!(first_members(&families), expected);
+        let breach =
+            within_a_second("one reflection", || crystal.broken_condition(&[0, 0, 1]).unwrap());
+        assert_eq!(breach.unwrap().condition, families[0].members[0]);
+    }
+}
+
+#[test]
+#[ignore = "it takes half a minute, so slow/largest.sh runs it"]
+fn the_slowest_conditions_that_any_limit_allows() {
+    let crystal = slanted_needle(10_000);
+    let families = timed("conditions with 10,000 lattice points", || crystal.conditions().unwrap());
+    assert_eq!(first_members(&families)[..2], ["hkl: l=10000n", "hkl with 3h-2k=0: l=20000n"]);
 }
 
 #[test]
