@@ -1,6 +1,8 @@
 // The classes of reflections that conditions are about, and their names.
 
-import ./matrix { Axis, Matrix, Vector }
+part proofs/class
+
+import ./matrix { Axis, Matrix, Vector, are_parallel, exact_dot }
 import ./notation
 
 // The reflections whose indices some operation leaves alone. An axis or a first reflection has no
@@ -13,17 +15,73 @@ pub type ReflectionClass =
   // The multiples of this reflection.
   | row(first: Vector)
 
+// Whether a reflection is of this class, however high its indices are.
+pub spec fn ReflectionClass.contains(self, hkl: Vector) -> Bool {
+  match self {
+    :all => true
+    :zone(axis) => exact_dot(hkl, axis) == 0
+    :row(first) => are_parallel(hkl, first)
+  }
+}
+
+// Whether hR = h.
+pub spec fn leaves_alone(r: Matrix, hkl: Vector) -> Bool {
+  every j in 0..3 {
+    hkl[0] * r[0][j] + hkl[1] * r[1][j] + hkl[2] * r[2][j] == hkl[j]
+  }
+}
+
+// Whether the rotation leaves just these reflections alone.
+pub spec fn is_fixed_by(fixed: ReflectionClass?, rotation: Matrix) -> Bool {
+  every hkl: Vector {
+    leaves_alone(rotation, hkl)
+      == if fixed is some(found) { found.contains(hkl) } else { hkl == [0, 0, 0] }
+  }
+}
+
 // Returns the reflections whose indices a rotation leaves alone, or none if that's only (0 0 0).
 pub fn fixed_by(rotation: Matrix) -> ReflectionClass? {
+  claim is_fixed_by(result, rotation)
+
   // They're the ones at right angles to each column of the rotation less the identity.
   columns = matrix.transposed(rotation)
   [a, b, c] =
     matrix.map([0, 1, 2], i => matrix.add(columns[i], matrix.scaled(matrix.identity[i], -1)))
-  if matrix.determinant([a, b, c]) != 0 { return none }
+  prove every hkl: Vector { leaves_alone(rotation, hkl) == is_normal(hkl, a, b, c) }
+  normal_to(a, b, c)
+}
+
+fn normal_to(a: Vector, b: Vector, c: Vector) -> ReflectionClass? {
+  claim every hkl: Vector {
+    is_normal(hkl, a, b, c)
+      == if result is some(found) { found.contains(hkl) } else { hkl == [0, 0, 0] }
+  }
+
+  if matrix.determinant([a, b, c]) != 0 {
+    prove every hkl: Vector { is_normal(hkl, a, b, c) == (hkl == [0, 0, 0]) } by {
+      normal_of_solid(hkl, a, b, c)
+    }
+
+    return none
+  }
 
   crosses = [matrix.cross(a, b), matrix.cross(a, c), matrix.cross(b, c)]
-  if crosses.first_where(v => v != [0, 0, 0]) is some(v) { return :row(primitive(v)) }
-  if [a, b, c].first_where(v => v != [0, 0, 0]) is some(v) { return :zone(primitive(v)) }
+  if crosses.first_where(v => v != [0, 0, 0]) is some(v) {
+    prove every hkl: Vector { is_normal(hkl, a, b, c) == are_parallel(hkl, v) } by {
+      normal_of_plane(hkl, a, b, c, v)
+    }
+
+    return :row(primitive(v))
+  }
+
+  if [a, b, c].first_where(v => v != [0, 0, 0]) is some(v) {
+    prove every hkl: Vector { is_normal(hkl, a, b, c) == (exact_dot(hkl, v) == 0) } by {
+      normal_of_line(hkl, a, b, c, v)
+    }
+
+    return :zone(primitive(v))
+  }
+
   ReflectionClass.all
 }
 
@@ -31,7 +89,15 @@ pub fn fixed_by(rotation: Matrix) -> ReflectionClass? {
 fn primitive(v: Vector) -> Vector {
   require v != [0, 0, 0]
 
-  matrix.divided_vector(v, v[0].gcd(v[1]).gcd(v[2]) * v[first_nonzero(v)].sign())
+  claim every hkl: Vector { is_same_line(hkl, v, result) }
+
+  factor = v[0].gcd(v[1]).gcd(v[2]) * v[first_nonzero(v)].sign()
+  shortest = matrix.divided_vector(v, factor)
+  prove every hkl: Vector { is_same_line(hkl, v, shortest) } by {
+    scaling_keeps_line(hkl, v, shortest, factor)
+  }
+
+  shortest
 }
 
 fn first_nonzero(v: Vector) -> Axis {
@@ -39,6 +105,8 @@ fn first_nonzero(v: Vector) -> Axis {
 }
 
 pub fn ReflectionClass.has(self, hkl: Vector) -> Bool {
+  claim result == @contains(hkl)
+
   match self {
     :all => true
     :zone(axis) => matrix.dot(hkl, axis) == 0

@@ -79,6 +79,14 @@ pub fn divided(m: Matrix, divisor: Int) -> Matrix {
   [divided_vector(m[0], divisor), divided_vector(m[1], divisor), divided_vector(m[2], divisor)]
 }
 
+// The dot product, however large it is.
+pub spec fn exact_dot(u: Vector, v: Vector) -> Int { u[0] * v[0] + u[1] * v[1] + u[2] * v[2] }
+
+// Whether the vectors lie on one line through the origin.
+pub spec fn are_parallel(u: Vector, v: Vector) -> Bool {
+  u[1] * v[2] == u[2] * v[1] and u[2] * v[0] == u[0] * v[2] and u[0] * v[1] == u[1] * v[0]
+}
+
 // The entry of ab in row i and column j.
 pub spec fn product_entry(a: Matrix, b: Matrix, i: Axis, j: Axis) -> Int {
   a[i][0] * b[0][j] + a[i][1] * b[1][j] + a[i][2] * b[2][j]
