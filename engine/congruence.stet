@@ -1,9 +1,11 @@
 // The sums that a reflection's indices are tested by, such as `k+l=4n`.
 
+part proofs/congruence
+
 import ./class { ReflectionClass }
-import ./matrix { Vector }
+import ./matrix { Vector, exact_dot }
 import ./operation { Point, steps_per_edge }
-import ./phase
+import ./phase { is_in_phase }
 
 pub data Congruence { coefficients: Vector, divisor: Int } where divisor > 0
 
@@ -11,13 +13,25 @@ Congruence is Shown {
   fn text(self) -> Text { "{class.sum_of(@coefficients)}={@divisor}n" }
 }
 
+pub spec fn Congruence.holds(self, hkl: Vector) -> Bool {
+  opaque
+
+  exact_dot(@coefficients, hkl) % @divisor == 0
+}
+
 pub fn Congruence.allows(self, hkl: Vector) -> Bool {
+  claim result == @holds(hkl)
+
   matrix.dot(@coefficients, hkl) % @divisor == 0
 }
 
 // Returns the congruence that allows just the reflections of the class that a shift leaves in
 // phase. It's in the letters of the class's name, if the shift is a `phase.visible_part`.
 pub fn for_shift(shift: Point, reflections: ReflectionClass) -> Congruence {
+  claim every hkl: Vector {
+    if reflections.contains(hkl) { result.holds(hkl) == is_in_phase(hkl, shift) }
+  }
+
   match reflections {
     :row(first) => for_row(shift, first)
     :zone(axis) if class.dependent_index(axis) is none => simplest_in_zone(plain(shift), axis)
@@ -26,38 +40,88 @@ pub fn for_shift(shift: Point, reflections: ReflectionClass) -> Congruence {
 }
 
 fn plain(shift: Point) -> Congruence {
-  divisor = phase.order_of(shift)
-  reduced(matrix.divided_vector(shift, steps_per_edge / divisor), divisor)
+  claim every hkl: Vector { result.holds(hkl) == is_in_phase(hkl, shift) }
+
+  unit = steps_per_edge.gcd(shift[0]).gcd(shift[1]).gcd(shift[2])
+  whole = Congruence {
+    coefficients: matrix.divided_vector(shift, unit),
+    divisor: steps_per_edge / unit,
+  }
+
+  prove every hkl: Vector { whole.holds(hkl) == is_in_phase(hkl, shift) } by {
+    units_cancel(hkl, whole, shift, unit)
+  }
+
+  whole.reduced()
 }
 
 // Takes multiples of the divisor from each coefficient, until it's as near zero as it can be.
-fn reduced(coefficients: Vector, divisor: Int) -> Congruence {
-  require divisor > 0
+fn Congruence.reduced(self) -> Congruence {
+  claim every hkl: Vector { result.holds(hkl) == @holds(hkl) }
 
-  below = (divisor - 1) / 2
-  Congruence {
-    coefficients: matrix.map(coefficients, n => (n + below).floor_mod(divisor) - below),
-    divisor,
+  below = (@divisor - 1) / 2
+  multiples = matrix.map(@coefficients, n => (n + below).floor_div(@divisor))
+  least = Congruence {
+    ..self,
+    coefficients: matrix.add(@coefficients, matrix.scaled(multiples, -@divisor)),
   }
+
+  prove every hkl: Vector { least.holds(hkl) == @holds(hkl) } by {
+    multiples_drop_out(hkl, self, least, multiples)
+  }
+
+  least
 }
 
 // One index says how far along the row a reflection is.
 fn for_row(shift: Point, first: Vector) -> Congruence {
+  require first[0].gcd(first[1]).gcd(first[2]) == 1
+
+  claim every hkl: Vector {
+    if matrix.are_parallel(hkl, first) { result.holds(hkl) == is_in_phase(hkl, shift) }
+  }
+
   free = class.free_index(first)
-  period = steps_per_edge / steps_per_edge.gcd(matrix.dot(first, shift))
-  Congruence { coefficients: matrix.identity[free], divisor: period * first[free].abs() }
+  steps = matrix.dot(first, shift)
+  period = steps_per_edge / steps_per_edge.gcd(steps)
+  found = Congruence { coefficients: matrix.identity[free], divisor: period * first[free].abs() }
+  prove every hkl: Vector {
+    if matrix.are_parallel(hkl, first) { found.holds(hkl) == is_in_phase(hkl, shift) }
+  } by {
+    one_index_decides(hkl, first, free, shift, steps, found)
+  }
+
+  found
 }
 
 // A zone's axis can be added to the coefficients without changing their sum for its reflections.
 fn simplest_in_zone(given: Congruence, axis: Vector) -> Congruence {
-  var best = given, best_rank = given.rank()
-  for times in 1..given.divisor {
-    rival = reduced(matrix.add(given.coefficients, matrix.scaled(axis, times)), given.divisor)
-    rank = rival.rank()
-    if rank < best_rank { (best, best_rank) = (rival, rank) }
+  claim every hkl: Vector {
+    if exact_dot(hkl, axis) == 0 { result.holds(hkl) == given.holds(hkl) }
   }
 
-  best
+  var best = 0, best_rank = given.rank()
+  for times in 1..given.divisor {
+    rank = given.plus(axis, times).rank()
+    if rank < best_rank { (best, best_rank) = (times, rank) }
+  }
+
+  given.plus(axis, best)
+}
+
+fn Congruence.plus(self, axis: Vector, times: Int) -> Congruence {
+  claim every hkl: Vector {
+    if exact_dot(hkl, axis) == 0 { result.holds(hkl) == @holds(hkl) }
+  }
+
+  sum = Congruence { ..self, coefficients: matrix.add(@coefficients, matrix.scaled(axis, times)) }
+  prove every hkl: Vector {
+    if exact_dot(hkl, axis) == 0 {
+      exact_dot(sum.coefficients, hkl) == exact_dot(@coefficients, hkl)
+    }
+  }
+
+  sum.reduced()
 }
 
 // How much a congruence is preferred, with the least first. The fields are compared in order. No

@@ -105,11 +105,6 @@ fn bezout(a: Int, b: Int) -> (Int, Int) {
   if last[0] < 0 { (-last[1], -last[2]) } else { (last[1], last[2]) }
 }
 
-// Returns the number of times that a shift has to be repeated to make whole edges.
-pub fn order_of(shift: Point) -> Int {
-  steps_per_edge / steps_per_edge.gcd(shift[0]).gcd(shift[1]).gcd(shift[2])
-}
-
 // Returns every sum of the shifts and their multiples. A reflection that they all leave in phase is
 // left in phase by these too, and there's no other shift of which that's always so.
 pub fn sums_of(shifts: [Point]) -> Set<Point> {
