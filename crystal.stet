@@ -435,11 +435,30 @@ spec fn Crystal.are_limits_for(self, limits: IndexLimits, spacing: F64) -> Bool 
 // Returns the reflection conditions, such as `0kl: k+l=4n, k=2n`, in families of classes that the
 // group carries into one another. `hkl` comes first, then zones, then rows. There's no search, so
 // the limits on absences don't apply.
-export fn Crystal.conditions(self) -> List<Family> { condition.list(@group) }
+export fn Crystal.conditions(self) -> List<Family> {
+  // A reflection, however high its indices, breaks a condition exactly when it's absent.
+  claim every hkl: matrix.Vector {
+    condition.breaks_any(hkl, result) == absence.is_forced(hkl, @operations())
+  }
+
+  // Each test's operation is in the group, and forces every reflection of the class that fails it.
+  claim every family in result {
+    every member in family.members { member.is_justified(@operations()) }
+  }
+
+  condition.list(@group)
+}
 
 // Returns the first of `conditions()` that the reflection (h k l) breaks, and the first test there
 // that it fails, or none if symmetry allows it. This may name another operation than `absence`
 // does.
 export fn Crystal.broken_condition(self, reflection: Reflection) -> Breach? {
+  claim (result is not none) == absence.is_forced(reflection, @operations())
+  claim if result is some(breach) { breach.is_first(reflection, @conditions()) }
+  claim if result is some(breach) {
+    @operations().has(breach.failed_test.operation)
+      and absence.is_forced_by(breach.failed_test.operation, reflection)
+  }
+
   condition.first_breach(reflection, @conditions())
 }

@@ -51,14 +51,14 @@ fn forces(op: Operation, reflection: Reflection) -> Bool {
 }
 
 // The rule for an absence, as a textbook has it: hR = h, and h·t isn't a whole number.
-pub spec fn is_forced_by(op: Operation, hkl: Reflection) -> Bool {
+pub spec fn is_forced_by(op: Operation, hkl: Vector) -> Bool {
   (r, t) = (op.rotation, op.shift)
   (every j in 0..3 {
     hkl[0] * r[0][j] + hkl[1] * r[1][j] + hkl[2] * r[2][j] == hkl[j]
   }) and (hkl[0] * t[0] + hkl[1] * t[1] + hkl[2] * t[2]) % steps_per_edge != 0
 }
 
-pub spec fn is_forced(hkl: Reflection, operations: [Operation]) -> Bool {
+pub spec fn is_forced(hkl: Vector, operations: [Operation]) -> Bool {
   any op in operations { is_forced_by(op, hkl) }
 }
 

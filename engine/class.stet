@@ -17,6 +17,8 @@ pub type ReflectionClass =
 
 // Whether a reflection is of this class, however high its indices are.
 pub spec fn ReflectionClass.contains(self, hkl: Vector) -> Bool {
+  opaque
+
   match self {
     :all => true
     :zone(axis) => exact_dot(hkl, axis) == 0
