@@ -49,7 +49,6 @@ pub fn fixed_by(rotation: Matrix) -> ReflectionClass? {
   columns = matrix.transposed(rotation)
   [a, b, c] =
     matrix.map([0, 1, 2], i => matrix.add(columns[i], matrix.scaled(matrix.identity[i], -1)))
-  prove every hkl: Vector { leaves_alone(rotation, hkl) == is_normal(hkl, a, b, c) }
   normal_to(a, b, c)
 }
 

@@ -165,10 +165,7 @@ fn in_families(conditions: [Condition], rotations: [Matrix]) -> List<Family> {
     every member in members { sorted.has(member) }
   }
 
-  families =
-    groups.map(members => Family { members, is_implied: is_implied_row(members[0], wider) })
-  prove every at, members in groups { families[at].members == members }
-  families
+  groups.map(members => Family { members, is_implied: is_implied_row(members[0], wider) })
 }
 
 fn first_relative(reflections: ReflectionClass, rotations: [Matrix]) -> ReflectionClass {
@@ -324,12 +321,6 @@ fn tests_for(reflections: ReflectionClass, operations: [Operation], shifts: [Poi
   prove every hkl: Vector {
     if reflections.contains(hkl) and is_forced(hkl, operations) {
       any shift in needed { not is_in_phase(hkl, shift) }
-    }
-  }
-
-  prove every hkl: Vector {
-    if reflections.contains(hkl) and is_forced(hkl, operations) {
-      any each in tests { each.is_failed_by(hkl) }
     }
   }
 

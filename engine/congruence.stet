@@ -61,16 +61,10 @@ fn Congruence.reduced(self) -> Congruence {
 
   below = (@divisor - 1) / 2
   multiples = matrix.map(@coefficients, n => (n + below).floor_div(@divisor))
-  least = Congruence {
+  Congruence {
     ..self,
     coefficients: matrix.add(@coefficients, matrix.scaled(multiples, -@divisor)),
   }
-
-  prove every hkl: Vector { least.holds(hkl) == @holds(hkl) } by {
-    multiples_drop_out(hkl, self, least, multiples)
-  }
-
-  least
 }
 
 // One index says how far along the row a reflection is.
@@ -114,14 +108,10 @@ fn Congruence.plus(self, axis: Vector, times: Int) -> Congruence {
     if exact_dot(hkl, axis) == 0 { result.holds(hkl) == @holds(hkl) }
   }
 
-  sum = Congruence { ..self, coefficients: matrix.add(@coefficients, matrix.scaled(axis, times)) }
-  prove every hkl: Vector {
-    if exact_dot(hkl, axis) == 0 {
-      exact_dot(sum.coefficients, hkl) == exact_dot(@coefficients, hkl)
-    }
-  }
-
-  sum.reduced()
+  Congruence {
+    ..self,
+    coefficients: matrix.add(@coefficients, matrix.scaled(axis, times)),
+  }.reduced()
 }
 
 // How much a congruence is preferred, with the least first. The fields are compared in order. No

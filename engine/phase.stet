@@ -56,15 +56,8 @@ fn part_along(shift: Point, first: Vector) -> Point {
     if matrix.are_parallel(hkl, first) { is_in_phase(hkl, result) == is_in_phase(hkl, shift) }
   }
 
-  (dual, steps) = (dual_of(first), wrapped_dot(first, shift))
-  along = wrapped_product(dual, steps)
-  prove every hkl: Vector {
-    if matrix.are_parallel(hkl, first) { is_in_phase(hkl, along) == is_in_phase(hkl, shift) }
-  } by {
-    first_decides_row(hkl, first, dual, shift, steps, along)
-  }
-
-  along
+  // A reflection of the row is hkl·dual times the first, and so is its phase.
+  wrapped_product(dual_of(first), wrapped_dot(first, shift))
 }
 
 // On very slanted axes, these products don't fit in 64 bits until whole edges are taken out.
@@ -147,14 +140,7 @@ fn added(a: Point, b: Point) -> Point {
     if is_in_phase(hkl, a) and is_in_phase(hkl, b) { is_in_phase(hkl, result) }
   }
 
-  sum = operation.wrapped(matrix.add(a, b))
-  prove every hkl: Vector {
-    if is_in_phase(hkl, a) and is_in_phase(hkl, b) { is_in_phase(hkl, sum) }
-  } by {
-    phases_add(hkl, sum, a, b, 1)
-  }
-
-  sum
+  operation.wrapped(matrix.add(a, b))
 }
 
 // Drops each shift that's a sum of those that are left, beginning with the last.
@@ -176,8 +162,6 @@ pub fn without_sums(shifts: [Point]) -> List<Point> {
   }
 
   for at in reverse 0..kept.size {
-    invariant every shift in shifts { follows_from(shift, kept) }
-
     others = kept[..at] + kept[at + 1..]
     if sums_of(others).has(kept[at]) { kept = others }
   }

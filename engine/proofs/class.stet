@@ -46,21 +46,15 @@ proof fn cramers_rule(hkl: Vector, a: Vector, b: Vector, c: Vector, i: Axis, j: 
   require j == (i + 1) % 3, k == (i + 2) % 3
 
   claim hkl[i] * matrix.volume_of([a, b, c])
-      == exact_dot(hkl, a) * (b[j] * c[k] - b[k] * c[j])
-        + exact_dot(hkl, b) * (c[j] * a[k] - c[k] * a[j])
-        + exact_dot(hkl, c) * (a[j] * b[k] - a[k] * b[j]) by {
-    cases i
-  }
+    == exact_dot(hkl, a) * (b[j] * c[k] - b[k] * c[j])
+      + exact_dot(hkl, b) * (c[j] * a[k] - c[k] * a[j])
+      + exact_dot(hkl, c) * (a[j] * b[k] - a[k] * b[j])
 }
 
 proof fn normal_is_along_cross(hkl: Vector, a: Vector, b: Vector, v: Vector) {
   require is_cross(v, a, b), exact_dot(hkl, a) == 0, exact_dot(hkl, b) == 0
 
   claim are_parallel(hkl, v)
-
-  prove hkl[1] * v[2] - hkl[2] * v[1] == a[0] * exact_dot(hkl, b) - b[0] * exact_dot(hkl, a)
-  prove hkl[2] * v[0] - hkl[0] * v[2] == a[1] * exact_dot(hkl, b) - b[1] * exact_dot(hkl, a)
-  prove hkl[0] * v[1] - hkl[1] * v[0] == a[2] * exact_dot(hkl, b) - b[2] * exact_dot(hkl, a)
 }
 
 proof fn normal_of_plane(hkl: Vector, a: Vector, b: Vector, c: Vector, v: Vector) {
@@ -69,6 +63,8 @@ proof fn normal_of_plane(hkl: Vector, a: Vector, b: Vector, c: Vector, v: Vector
 
   claim is_normal(hkl, a, b, c) == are_parallel(hkl, v)
 
+  // The cross product is at right angles to all three, and only its line is at right angles to both
+  // of the two that it comes from.
   if are_parallel(hkl, v) {
     parallels_share_normals(hkl, v, a)
     parallels_share_normals(hkl, v, b)

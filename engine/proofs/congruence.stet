@@ -2,12 +2,6 @@
 
 part of congruence
 
-proof fn multiple_is_divisible(times: Int, divisor: Int) {
-  require divisor != 0
-
-  claim times * divisor % divisor == 0
-}
-
 proof fn factor_cancels(n: Int, divisor: Int, factor: Int) {
   require divisor != 0, factor != 0
 
@@ -20,29 +14,7 @@ proof fn units_cancel(hkl: Vector, whole: Congruence, shift: Point, unit: Int) {
 
   claim whole.holds(hkl) == is_in_phase(hkl, shift)
 
-  prove exact_dot(hkl, shift) == exact_dot(whole.coefficients, hkl) * unit
-
   factor_cancels(exact_dot(whole.coefficients, hkl), whole.divisor, unit)
-}
-
-proof fn multiple_drops_out(n: Int, times: Int, divisor: Int) {
-  require divisor > 0
-
-  claim ((n - times * divisor) % divisor == 0) == (n % divisor == 0)
-}
-
-proof fn multiples_drop_out(hkl: Vector, given: Congruence, least: Congruence, multiples: Vector) {
-  require least.divisor == given.divisor
-  require every i in 0..3 {
-    least.coefficients[i] == given.coefficients[i] - multiples[i] * given.divisor
-  }
-
-  claim least.holds(hkl) == given.holds(hkl)
-
-  prove exact_dot(least.coefficients, hkl)
-    == exact_dot(given.coefficients, hkl) - exact_dot(multiples, hkl) * given.divisor
-
-  multiple_drops_out(exact_dot(given.coefficients, hkl), exact_dot(multiples, hkl), given.divisor)
 }
 
 // Euclid's algorithm, for numbers that aren't negative.
@@ -63,9 +35,6 @@ proof fn euclid_keeps_multiples(n: Int, a: Int, b: Int, divisor: Int) {
   claim n * euclid(a, b) % divisor == 0
 
   if b == 0 { return }
-  times = n * a / divisor - a / b * (n * b / divisor)
-  prove n * (a % b) == times * divisor
-  multiple_is_divisible(times, divisor)
   euclid_keeps_multiples(n, b, a % b, divisor)
 }
 
@@ -83,9 +52,6 @@ proof fn gcd_keeps_multiples(n: Int, a: Int, b: Int, common: Int, divisor: Int) 
   least = euclid(a.abs(), b.abs())
   prove a % least == 0 and b % least == 0
   prove common % least == 0
-  times = n * least / divisor * (common / least)
-  prove n * common == times * divisor
-  multiple_is_divisible(times, divisor)
 }
 
 // A row has only whole multiples of its first reflection, since that has no common factor.
@@ -98,14 +64,10 @@ proof fn row_has_multiples(hkl: Vector, first: Vector, free: matrix.Axis) {
   claim every i in 0..3 { hkl[i] == hkl[free] / first[free] * first[i] }
 
   prove every i in 0..3 { hkl[free] * first[i] == hkl[i] * first[free] }
-  prove every i in 0..3 { hkl[free] * first[i] % first[free] == 0 } by {
-    multiple_is_divisible(hkl[i], first[free])
-  }
 
   gcd_keeps_multiples(hkl[free], first[0], first[1], first[0].gcd(first[1]), first[free])
   gcd_keeps_multiples(hkl[free], first[0].gcd(first[1]), first[2], 1, first[free])
   times = hkl[free] / first[free]
-  prove hkl[free] == times * first[free]
   prove every i in 0..3 { (hkl[i] - times * first[i]) * first[free] == 0 }
 }
 
@@ -117,12 +79,9 @@ proof fn period_decides(times: Int, steps: Int, period: Int) {
   claim period > 0 and (times * steps % steps_per_edge == 0) == (times % period == 0)
 
   unit = steps_per_edge.gcd(steps)
-  prove period * unit == steps_per_edge
   factor_cancels(times, period, unit)
   if times * steps % steps_per_edge == 0 {
     gcd_keeps_multiples(times, steps_per_edge, steps, unit, steps_per_edge)
-  } else if times % period == 0 {
-    prove times * steps == times / period * (steps / unit) * steps_per_edge
   }
 }
 
