@@ -1,6 +1,6 @@
 # crystal
 
-A library for Rust programs that grows a few symmetry operations and atoms into a full unit cell, finds its reduced cell, and explains which diffraction reflections must be missing. It uses no space group tables, so any setting and any origin will do.
+A library for Rust programs that grows a few symmetry operations and atoms into a full unit cell, finds its reduced cell, and explains which diffraction reflections must be missing, one by one or as reflection conditions. It uses no space group tables, so any setting and any origin will do.
 
 ## Using it
 Build the crate, and add `stet_crystal = { path = "dist/rust" }` to your dependencies:
@@ -41,6 +41,8 @@ fn main() -> Result<(), Box<dyn std::error::Error>> {
 | `absence(&[h, k, l])` | The operation that forces a reflection to be absent, if one does |
 | `absences(&[h, k, l])` | Every absence with indices within plus or minus these |
 | `absences_to_resolution(d)` | Every absence whose spacing is at least `d` Å |
+| `conditions()` | The reflection conditions, such as `0kl: k+l=4n, k=2n`, in families |
+| `broken_condition(&[h, k, l])` | The first of those that a reflection breaks, and the first test there that it fails |
 
 hosts/rust has a longer caller and its tests. With the crate built, run it by `cargo run --manifest-path hosts/rust/Cargo.toml`.
 
@@ -58,6 +60,32 @@ Lengths are in ångströms, angles in degrees and positions in fractional coordi
 An atom that's typed within half of `merge_distance` of its mirror, axis or center is put on it. So the default allows for rounding to two decimal places if the cell's longest diagonal is under 30 Å, as in a cube of 17 Å, and to three if it's under 300 Å. In a larger cell, type another place, or raise `merge_distance` to over a hundredth of that diagonal for two places, or a thousandth for three. A coordinate that's cut short, such as 0.66 for 2/3, can be twice as far out.
 
 Filling a cell with two million sites takes about 0.4 s, and so does searching a million reflections.
+
+## Reflection conditions
+`conditions()` gives spinel these three families:
+
+```text
+hkl: h+k=2n, h+l=2n
+0kl: k+l=4n, k=2n;  h0l: h+l=4n, h=2n;  hk0: h+k=4n, h=2n
+00l: l=4n;  0k0: k=4n;  h00: h=4n  (implied)
+```
+
+| Type | What it has |
+|-|-|
+| `Family` | `members`, the conditions of classes that the group carries into one another, and `is_implied`, if they're rows and `hkl` and the zones already rule out all that they do |
+| `Condition` | A `class`, and the `tests` that its reflections must all pass |
+| `ReflectionClass` | `All`, a `Zone` whose `axis` [u v w] has hu+kv+lw = 0, or a `Row` of the multiples of its `first` reflection. The three numbers have no common factor, and the first that isn't zero is positive |
+| `Test` | Three `coefficients` and a `divisor`. A reflection passes if its own h, k and l give a multiple of that. `operation` forces every reflection of the class that fails, and `cause` is its kind |
+| `Breach` | The `condition` and the `failed_test` that `broken_condition` found. Its operation may not be the one that `absence` names |
+
+A condition, a class and a test each print as above. `hkl` comes first, then zones, then rows. Among those, shorter names come first, and then ASCII order. That orders each family's members, and the families by their first members.
+
+A class's name uses the earliest indices that give the others by whole coefficients, as in `hhl` or `(-2k, k, 0)`. On slanted axes there may be none that do:
+
+- Such a zone is named by its equation, and its tests may use all three letters. The zone 2 3 0 prints as `hkl with 2h+3k=0: l=2n`.
+- Such a row is named by its first index that isn't zero, with fractions for the others. If only the even multiples of (3 -2 0) are allowed, that prints as `(h, -2h/3, 0): h=6n`.
+
+Neither call searches the reflections, and neither has a limit. With 512 lattice points, each takes about 10 ms, or 50 ms in a long supercell with six zones that no indices can name. The time for such zones grows as the square of the supercell's length, so with `max_lattice_points` raised to 10,000, that crystal takes 30 s, where a cube of 9,261 takes 0.2 s. `broken_condition` works the conditions out again on each call.
 
 ## Limits on a list of absences
 Both lists are given whole or refused, and one that's exactly at a limit is given. The first of these refusals that applies is the one that you get:
@@ -89,6 +117,7 @@ Each proof is about the calls that return. Overflow is checked at run time, and 
 - **Settling.** Every atom is kept, with its label and in its order. Each operation that moved it by no more than `merge_distance` leaves it exactly in place, and none of its other images is that close. An atom with no such near copy isn't moved. That the place is fixed by those operations is checked on every call. That it's the nearest such place, measuring a distance (`moved` included), and reading coordinates from floats are only tested.
 - **Copies.** `fill` gives each atom's settled place first, and all of its images, each once and with an operation that puts it there. Each coordinate is at least 0, is less than 1, and is right to 10⁻¹⁴. Every operation takes each copy to a copy.
 - **Absences.** `absence`, and `absences` if it answers, report a reflection exactly when one of the group's operations leaves its indices alone and shifts its phase, and they name such an operation. That operation's copy of an atom is out of phase with it by the same amount, wherever the atom is. Centering is blamed whenever it's enough, and otherwise a screw axis or a glide plane, by whether the operation keeps the hand. Both lists are in order, and have no reflection twice. That this rule misses no reflection whose waves always cancel is only tested.
+- **Conditions.** A reflection, however high its indices, breaks a listed condition exactly when one of the group's operations forces it to be absent. Each test's operation is in the group, is of the kind that it says, and forces every reflection of the class that fails the test. `broken_condition` answers exactly when `absence` does, with the first condition that's broken and its first test that's failed. That's all proved of the numbers in a class and a test. Their words, which classes are listed, which tests are chosen, that each condition is complete by itself, that the operation is the earliest, the families, their order and what's implied are only tested. So is that the origin and the generators change nothing.
 - **Resolution.** If it answers, `absences_to_resolution(d)` lists only true absences whose spacing is at least `d`, and lists every one of those that has |h| ≤ a/d, |k| ≤ b/d and |l| ≤ c/d, with each bound eased by one part in a billion. In exact geometry that's all of them. That step, working out a spacing, and when a resolution is called bad are only tested.
 - **Limits.** Unless its resolution is called bad, a list is answered exactly when its search is within `max_reflections` and its length is within `max_absences`. A refusal gives the true limit, and the true size of a search. If both are over, the search is blamed, and no reflection is tried. A crystal and its reduced crystal have the limits that you gave. Measuring a, b and c, the memory that a call takes, and a refusal's words are only tested.
 - **The reduced crystal.** Its edges have the same hand. Each atom is at the same place, with the same label. Each operation is carried over and moves every point as it did before, and no other is added. That the reduced edges span just the crystal's lattice is checked on every call. That the cell is Niggli's, and the floats that give its edges, lengths and angles, are only tested.
@@ -97,5 +126,6 @@ Each proof is about the calls that return. Overflow is checked at run time, and 
 - **Rounding.** What the default allows for is tried with the worst error in all eight directions, in the largest cell that it covers. That's done for all 32 site symmetries in every orientation, on cubic, hexagonal and two kinds of rhombohedral axes, and for each special position in 24ths of the 16 space groups below.
 - **Known answers.** The tests have the orders, Wyckoff multiplicities and reflection conditions of 16 space groups, written from memory of International Tables and not compared with another program. They also have over 2,000 Niggli cells.
 - **A plain model.** Generated subgroups in slanted settings are compared with floating-point strains, sites, spacings and structure factors, and with their own reduced cells. Each atom's move is compared too, down to the smallest cell that's allowed. Their lists of absences are asked for with each limit just under, at and far over what's needed.
+- **Conditions.** Generated subgroups in slanted supercells of up to nine times the volume are compared with a model that tries every possible test on a box of reflections. They're also compared with themselves at another origin, from other generators. The printed lines are checked for spinel, garnet, calcite and a dozen other groups.
 - **Reading.** Every decimal shift of up to six places is tried.
-- **Extremes.** Needles, nearly flat cells and very slanted edges have to work or be refused. The Rust tests run the largest jobs, and share a crystal between threads. `sh slow/largest.sh` runs the one that takes over a minute.
+- **Extremes.** Needles, nearly flat cells and very slanted edges have to work or be refused. The Rust tests run the largest jobs, and share a crystal between threads. `sh slow/largest.sh` runs the two that are slowest.
