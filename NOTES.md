@@ -1,20 +1,22 @@
 # Notes
 
 ## Open questions about the spec
-None.
+- Should a merged list by indices ever show a reflection that's outside the indices that were asked for? The ticket keeps the largest of each set of equivalents, and in none of its cases does a set reach past the request. But calcite's (1 1 1) is within 1, 1 and 1, and its largest equivalent, (2 -1 1), isn't. Since a merged list is "a list of absences like any other", it stays within the request and shows (1 1 1). So one set can go by another reflection in a larger request.
 
 ## Rules that must always hold
 1. I get the whole group: my generators, every product of them, each once, and nothing else.
 2. Operations that don't fit my cell, or never close into a crystal's group, are refused, and I'm told why.
 3. Each atom appears once at each equivalent place, even if it's on a mirror or an axis and I rounded its coordinates.
 4. A reflection is called absent only when the symmetry forces it, and the operation that I'm shown is one that does.
-5. No reflection that the symmetry forces to be absent is left off the list.
+5. No reflection that the symmetry forces to be absent is left off the list. A merged list leaves one off only if it has an equivalent of it.
 6. The reduced cell holds the same crystal: the same lattice, the same atoms, the same symmetry and the same hand.
 7. I get the whole list of absences or a refusal, and never a list that's cut short.
 8. A list is refused for its size only when the search or the list really is over its limit. The limits change no other answer.
 9. A reflection, however high its indices, breaks a listed condition exactly when it's called absent.
 10. The operation that I'm shown for a test is in my group, and forces every reflection of the class that fails that test.
 11. The same symmetry on the same axes gives the same conditions, in the same words and order, whatever its origin and generators. Only the operations that are named may differ.
+12. No two absences in a merged list are equivalent. Two reflections are equivalent if an operation of the group carries one into the other, or into its opposite.
+13. A list that I don't ask to have merged has every one of the equivalents.
 
 ## Other rules
 - An operation may have capitals, spaces of any kind, a true minus sign or an en dash for any minus, its terms in any order, and whole coefficients such as `2x` or `2*x`.
@@ -32,6 +34,8 @@ None.
 - Absences are the general ones, which hold whatever the atoms are. A reflection that's missing only because of where the atoms sit, such as diamond's 222, isn't called absent.
 - If several operations force an absence, centering is named first, and otherwise the earliest in `operations()`.
 - The limit on a search counts reflections alone, however many operations each one is tried against.
+- Of each set of equivalents, a merged list keeps the one with the largest h, then k, then l, among those that the unmerged list has. It's explained just as `absence` explains it.
+- `max_absences` counts a merged list after merging, so it can be given where the unmerged one is refused. Its search is the same size as the unmerged one's.
 - Conditions are listed for `hkl` if the cell has more than one lattice point, for the zone of each glide plane that forces an absence that centering doesn't, and for the row of each such screw axis. Atoms and limits play no part in them.
 - A condition's tests allow exactly what the operations that leave its whole class alone allow. None follows from the others, and a row has just one.
 - A test names the earliest centering translation that forces all that fails it, or else the earliest glide plane for a zone, or screw axis for a row.
