@@ -5,6 +5,7 @@ import ./engine/absence { Absence, IndexLimits, Reflection }
 import ./engine/basis { Basis }
 import ./engine/cell { Cell, Metric }
 import ./engine/condition { Breach, Family }
+import ./engine/equivalence
 import ./engine/fit
 import ./engine/group { Group }
 import ./engine/matrix
@@ -338,6 +339,14 @@ export fn Crystal.absences(self, limits: IndexLimits) -> List<Absence> fails Ref
   }
 
   absence.list(limits, @group.operations, @options, _ => true)
+}
+
+// Returns `absences(limits)` with equivalents merged. Two reflections are equivalent if an
+// operation carries one into the other or into its opposite. Of those that are within the limits,
+// the one that's kept has the largest h, then k, then l. `max_absences` counts only the ones that
+// are kept.
+export fn Crystal.merged_absences(self, limits: IndexLimits) -> List<Absence> fails Refusal {
+  equivalence.merged_list(limits, @group, @options, _ => true)
 }
 
 // Returns every systematic absence whose planes are at least `min_spacing` ångströms apart, in

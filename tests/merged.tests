@@ -1,0 +1,81 @@
+// Lists of absences with their equivalents merged.
+
+import /crystal { Crystal }
+import /engine/absence { Absence }
+import /engine/cell { Cell }
+import /engine/options { Options }
+import /engine/samples { Sample, cell_of, texts }
+
+fn grown(cell: Cell, generators: Str, options: Options = Options {}) -> Crystal {
+  Crystal.new(cell, texts(generators), [], options)
+}
+
+fn monoclinic(generators: Str) -> Crystal { grown(cell_of(5.1, 6.2, 7.3, beta: 104.0), generators) }
+
+fn pyrite(options: Options = Options {}) -> Crystal {
+  grown(cell_of(5.42, 5.42, 5.42), Sample.pa_3.generators, options)
+}
+
+fn calcite() -> Crystal {
+  grown(cell_of(4.99, 4.99, 17.06, gamma: 120.0), Sample.r_3c.generators)
+}
+
+fn indices(absences: [Absence]) -> Text {
+  absences
+    .map(absence => {
+      [h, k, l] = absence.reflection
+      "({h} {k} {l})"
+    })
+    .join(" ")
+}
+
+test "each absence that's kept names its own screw axis or glide plane" {
+  crystal = monoclinic("-x,y+1/2,-z+1/2; -x,-y,-z")
+  merged = crystal.merged_absences([1, 1, 1])
+  expect crystal.absences([1, 1, 1]).size == 8
+  expect indices(merged) == "(0 0 1) (0 1 0) (1 0 -1) (1 0 1)"
+  expect merged.map(absence => "{absence.cause.name} {absence.operation}") == [
+    "glide_plane x, -y+1/2, z+1/2",
+    "screw_axis -x, y+1/2, -z+1/2",
+    "glide_plane x, -y+1/2, z+1/2",
+    "glide_plane x, -y+1/2, z+1/2",
+  ]
+}
+
+test "a crystal with no absences has an empty merged list" {
+  expect monoclinic("-x,-y,-z").merged_absences([1, 1, 1]).is_empty()
+}
+
+test "opposites are merged without a center of symmetry, and the cell's shape merges nothing" {
+  crystal = monoclinic("x+1/2,y+1/2,z")
+  expect crystal.absences([1, 1, 1]).size == 12
+  expect indices(crystal.merged_absences([1, 1, 1]))
+    == "(0 1 -1) (0 1 0) (0 1 1) (1 0 -1) (1 0 0) (1 0 1)"
+}
+
+test "pyrite's 30 absences merge into three" {
+  expect pyrite().absences([2, 2, 2]).size == 30
+  expect indices(pyrite().merged_absences([2, 2, 2])) == "(1 0 0) (1 1 0) (2 0 1)"
+}
+
+test "a set that reaches past the indices keeps its largest that's within them" {
+  expect indices(pyrite().merged_absences([0, 2, 2])) == "(0 1 0) (0 1 1) (0 1 2)"
+  expect indices(pyrite().merged_absences([0, 0, 3])) == "(0 0 1) (0 0 3)"
+
+  // On hexagonal axes that happens with equal limits too: (1 1 1) is equivalent to (2 -1 1).
+  expect indices(calcite().merged_absences([1, 1, 1])) == "(0 0 1) (1 0 -1) (1 0 0) (1 0 1) (1 1 1)"
+}
+
+test "an equivalent may be past the largest index that there is" {
+  crystal = grown(cell_of(5.0, 5.0, 7.0, gamma: 120.0), "x-y,x,z; x+1/3,y+2/3,z")
+  expect crystal.merged_absences([100_000, 1, 0]).last()?.reflection == [100_000, 0, 0]
+}
+
+test "a merged list by indices is counted after merging, and its search is counted whole" {
+  at_limits = pyrite(Options { max_reflections: 125, max_absences: 3 })
+  expect at_limits.merged_absences([2, 2, 2]).size == 3
+  expect at_limits.absences([2, 2, 2]) fails :too_many_absences(3)
+  expect pyrite(Options { max_absences: 2 }).merged_absences([2, 2, 2]) fails :too_many_absences(2)
+  expect pyrite(Options { max_reflections: 124, max_absences: each(2, 3) })
+    .merged_absences([2, 2, 2]) fails :too_many_reflections(125, 124)
+}
