@@ -394,6 +394,33 @@ export fn Crystal.absences_to_resolution(self, min_spacing: F64) -> List<Absence
     }
   }
 
+  (limits, reach) = @search_to(min_spacing)
+  reciprocal = @metric.reciprocal()
+  absence.list(
+    limits,
+    @group.operations,
+    @options,
+    reflection => reciprocal.length(reflection) <= reach,
+  )
+}
+
+// Returns `absences_to_resolution(min_spacing)` with equivalents merged, as in `merged_absences`.
+// Reflections that merely have the same spacing stay apart.
+export fn Crystal.merged_absences_to_resolution(self, min_spacing: F64) -> List<Absence>
+    fails Refusal {
+  (limits, reach) = @search_to(min_spacing)
+  reciprocal = @metric.reciprocal()
+  equivalence.merged_list(
+    limits,
+    @group,
+    @options,
+    reflection => reciprocal.length(reflection) <= reach,
+  )
+}
+
+// Returns the indices to search for a resolution, and the longest reciprocal vector that's within
+// it.
+fn Crystal.search_to(self, min_spacing: F64) -> (IndexLimits, F64) fails Refusal {
   if not min_spacing > 0.0 { fail Refusal.bad_resolution(min_spacing) }
 
   // Rounding mustn't decide whether a reflection that's exactly at the limit is listed.
@@ -408,13 +435,7 @@ export fn Crystal.absences_to_resolution(self, min_spacing: F64) -> List<Absence
       absence.limit_for(@metric.length(edge) * reach) else fail Refusal.bad_resolution(min_spacing)
   }
 
-  reciprocal = @metric.reciprocal()
-  absence.list(
-    limits,
-    @group.operations,
-    @options,
-    reflection => reciprocal.length(reflection) <= reach,
-  )
+  (limits, reach)
 }
 
 // Whether the reflection's planes are at least this far apart, to one part in a billion.

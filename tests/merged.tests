@@ -1,7 +1,7 @@
 // Lists of absences with their equivalents merged.
 
 import /crystal { Crystal }
-import /engine/absence { Absence }
+import /engine/absence { Absence, Cause }
 import /engine/cell { Cell }
 import /engine/options { Options }
 import /engine/samples { Sample, cell_of, texts }
@@ -14,6 +14,14 @@ fn monoclinic(generators: Str) -> Crystal { grown(cell_of(5.1, 6.2, 7.3, beta: 1
 
 fn pyrite(options: Options = Options {}) -> Crystal {
   grown(cell_of(5.42, 5.42, 5.42), Sample.pa_3.generators, options)
+}
+
+fn spinel(options: Options = Options {}) -> Crystal {
+  grown(cell_of(8.08, 8.08, 8.08), Sample.fd_3m.generators, options)
+}
+
+fn lysozyme() -> Crystal {
+  grown(cell_of(79.1, 79.1, 37.9), "-y+1/2,x+1/2,z+3/4; y,x,-z")
 }
 
 fn calcite() -> Crystal {
@@ -78,4 +86,54 @@ test "a merged list by indices is counted after merging, and its search is count
   expect pyrite(Options { max_absences: 2 }).merged_absences([2, 2, 2]) fails :too_many_absences(2)
   expect pyrite(Options { max_reflections: 124, max_absences: each(2, 3) })
     .merged_absences([2, 2, 2]) fails :too_many_reflections(125, 124)
+}
+
+test "spinel's (3 0 0) and (2 2 1) stay apart, though they have the same spacing" {
+  merged = spinel().merged_absences_to_resolution(2.5)
+  expect spinel().absences_to_resolution(2.5).size == 126
+  expect indices(merged) == "(1 0 0) (1 1 0) (2 0 0) (2 1 0) (2 1 1) (2 2 1) (3 0 0) (3 1 0)"
+  expect merged.all(
+    absence => absence.cause
+      == if absence.reflection == [2, 0, 0] { Cause.glide_plane } else { Cause.centering }
+  )
+}
+
+test "spinel's 3,432 absences to 0.8 Å merge into 109" {
+  merged = spinel().merged_absences_to_resolution(0.8)
+  expect spinel().absences_to_resolution(0.8).size == 3432
+  expect merged.size == 109
+  expect indices([merged[0], merged[108]]) == "(1 0 0) (10 1 1)"
+}
+
+test "calcite's absences merge on its hexagonal axes" {
+  merged = calcite().merged_absences_to_resolution(3.5)
+  expect calcite().absences_to_resolution(3.5).size == 32
+  expect indices(merged) == "(0 0 1) (0 0 2) (0 0 3) (0 0 4) (1 0 -1) (1 0 0) (1 0 1) (1 0 2)"
+  expect indices(merged.filter(absence => absence.cause == :glide_plane)) == "(0 0 3) (1 0 1)"
+}
+
+test "a reduced crystal merges in its own indices" {
+  reduced = calcite().reduced()
+  expect reduced.absences_to_resolution(3.5).size == 8
+  expect indices(reduced.merged_absences_to_resolution(3.5)) == "(0 0 1) (1 1 1)"
+}
+
+test "lysozyme's 18 absences merge into six" {
+  expect lysozyme().absences_to_resolution(12.0).size == 18
+  expect indices(lysozyme().merged_absences_to_resolution(12.0))
+    == "(0 0 1) (0 0 2) (0 0 3) (1 0 0) (3 0 0) (5 0 0)"
+}
+
+test "a merged list to a resolution that makes no sense is refused" {
+  expect lysozyme()
+    .merged_absences_to_resolution(each(0.0, -1.0, 1e-300, F64.nan())) fails :bad_resolution(_)
+}
+
+test "a merged list by resolution is counted after merging, and its search is counted whole" {
+  at_limits = spinel(Options { max_reflections: 9261, max_absences: 109 })
+  expect at_limits.merged_absences_to_resolution(0.8).size == 109
+  expect spinel(Options { max_absences: 108 })
+    .merged_absences_to_resolution(0.8) fails :too_many_absences(108)
+  expect spinel(Options { max_reflections: 9260, max_absences: each(108, 109) })
+    .merged_absences_to_resolution(0.8) fails :too_many_reflections(9261, 9260)
 }
