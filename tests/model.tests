@@ -339,8 +339,10 @@ test "the reduced cell holds the same crystal" (setting: Setting, seed: u32) {
 
 type Request = by_indices([Int; 3]) | by_resolution(F64)
 
-fn Request.answer(self, crystal: Crystal) -> List<Absence> {
+fn Request.answer(self, crystal: Crystal, is_merged: Bool) -> List<Absence> {
   match self {
+    :by_indices([h, k, l]) if is_merged => crystal.merged_absences([h, k, l])
+    :by_resolution(spacing) if is_merged => crystal.merged_absences_to_resolution(spacing)
     :by_indices([h, k, l]) => crystal.absences([h, k, l])
     :by_resolution(spacing) => crystal.absences_to_resolution(spacing)
   }
@@ -374,20 +376,90 @@ test "a list is whole if it's within both limits, or else refused for the first 
     Request.by_resolution(3.0 + 6.0 * rng.float()),
   )
 
+  is_merged = each(false, true)
   usual = if is_reduced { setting.grown([]).reduced() } else { setting.grown([]) }
-  (size, whole) = (request.search_size(usual.cell()), request.answer(usual))
+  (size, whole) = (request.search_size(usual.cell()), request.answer(usual, is_merged))
   for max_reflections in limits_around(size) {
     for max_absences in limits_around(whole.size) {
       crystal = setting.grown([], Options { max_reflections, max_absences })
       limited = if is_reduced { crystal.reduced() } else { crystal }
       if size > max_reflections {
-        expect request.answer(limited) fails :too_many_reflections(count, limit)
+        expect request.answer(limited, is_merged) fails :too_many_reflections(count, limit)
           and (count, limit) == (size, max_reflections)
       } else if whole.size > max_absences {
-        expect request.answer(limited) fails :too_many_absences(limit) and limit == max_absences
+        expect request.answer(limited, is_merged) fails :too_many_absences(limit)
+          and limit == max_absences
       } else {
-        expect request.answer(limited) == whole
+        expect request.answer(limited, is_merged) == whole
       }
     }
   }
+}
+
+// Returns the reflection whose planes the operation takes to this one's. Each of its indices is the
+// number of this one's planes that an edge's image crosses.
+fn turned(op: Operation, reflection: [Int; 3]) -> [Int; 3] {
+  edges: [[Int; 3]; 3] = [[1, 0, 0], [0, 1, 0], [0, 0, 1]]
+  map3(edges, edge => {
+    crossed = dot(floats(reflection), minus(image(op, floats(edge)), image(op, [0.0; 3])))
+    crossed.round().to_int() else panic("it fits")
+  })
+}
+
+// Weeds a list as she would by hand. It takes the largest that's left, strikes out all of its
+// equivalents, and asks about that one reflection.
+fn weeded(absences: [Absence], crystal: Crystal) -> List<Absence> {
+  var left = absences.map(absence => absence.reflection), kept = List<Absence>()
+  while left.max_by(hkl => (hkl[0], hkl[1], hkl[2])) is some(found) {
+    largest = copy found
+    images = Set.of(crystal.operations().map(op => turned(op, largest)))
+    left.retain(hkl => not images.has(hkl) and not images.has([-hkl[0], -hkl[1], -hkl[2]]))
+    kept.insert(0, crystal.absence(largest) else panic("it's listed"))
+  }
+
+  kept
+}
+
+test "a merged list is the whole one weeded by hand, however slanted the edges are" (
+  setting: Setting,
+  is_reduced: Bool,
+  seed: u32,
+) {
+  var rng = random.new(seed)
+  request = each(
+    Request.by_indices([rng.below(5), rng.below(5), rng.below(5)]),
+    Request.by_resolution(2.5 + 3.0 * rng.float()),
+  )
+
+  crystal = if is_reduced { setting.grown([]).reduced() } else { setting.grown([]) }
+  expect request.answer(crystal, is_merged: true)
+    == weeded(request.answer(crystal, is_merged: false), crystal)
+}
+
+test "each whole sample group's merged list is the whole one weeded by hand" {
+  sample = each(Sample.all)
+  request =
+    each(Request.by_indices([4, 4, 4]), Request.by_indices([1, 5, 3]), Request.by_resolution(1.6))
+  crystal = Crystal.new(sample.cell(), texts(sample.generators), [], Options {})
+  expect request.answer(crystal, is_merged: true)
+    == weeded(request.answer(crystal, is_merged: false), crystal)
+}
+
+test "a set isn't lost when rounding leaves only part of it within the resolution" {
+  cell = Sample.r_3c.cell()
+  crystal = Crystal.new(cell, texts(Sample.r_3c.generators), [], Options {})
+  var sizes = Set<Int>()
+
+  // These are the floats around the resolution at which (h 1 0) and its equivalents drop out.
+  h = each(2.0, 5.0)
+  edge = cell.a * (0.75 / (h * h + h + 1.0)).sqrt() * (1.0 + 1e-9)
+  for step in 0..16 {
+    spacing = F64.from_bits(edge.bits() - 8 + u64(step))
+    whole = crystal.absences_to_resolution(spacing)
+    sizes.add(whole.size)
+    expect crystal.merged_absences_to_resolution(spacing) == weeded(whole, crystal)
+  }
+
+  // One list has the whole set, one has none of it, and another has a part.
+  expect sizes.size > 2
 }
