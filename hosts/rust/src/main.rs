@@ -37,11 +37,9 @@ fn show() -> Result<(), Box<dyn Error>> {
         println!("  (1 0 0) first fails {failed_test} in {class}, because of {operation}");
     }
 
-    println!("Absences to 1.5 Å, without negative indices");
-    for absence in crystal.absences_to_resolution(1.5)? {
-        if absence.reflection.iter().all(|&index| index >= 0) {
-            println!("  {absence}");
-        }
+    println!("Absences to 1.5 Å, with equivalents merged");
+    for absence in crystal.merged_absences_to_resolution(1.5)? {
+        println!("  {absence}");
     }
     Ok(())
 }

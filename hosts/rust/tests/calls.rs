@@ -69,6 +69,20 @@ fn an_absence_arrives_with_its_operation() {
 }
 
 #[test]
+fn a_merged_list_arrives_like_any_other() {
+    let generators = ["-y+1/2,x+1/2,z+3/4", "y,x,-z"];
+    let lysozyme = grow(boxed(79.1, 79.1, 37.9), &generators, &[]).unwrap();
+    let expected = [[0, 0, 1], [0, 0, 2], [0, 0, 3], [1, 0, 0], [3, 0, 0], [5, 0, 0]]
+        .map(|reflection| lysozyme.absence(&reflection).unwrap().unwrap());
+    assert_eq!(lysozyme.merged_absences_to_resolution(12.0).unwrap(), expected);
+    assert_eq!(lysozyme.merged_absences(&[6, 6, 3]).unwrap(), expected);
+    assert!(matches!(
+        lysozyme.merged_absences_to_resolution(0.0),
+        Err(stet::Error::Failed(Refusal::BadResolution { .. }))
+    ));
+}
+
+#[test]
 fn a_condition_arrives_as_numbers_and_as_text() {
     let crystal = grow(boxed(5.0, 6.0, 7.0), &["-x,y+1/2,-z+1/2", "-x,-y,-z"], &[]).unwrap();
     let families = crystal.conditions().unwrap();
@@ -94,6 +108,7 @@ fn an_index_out_of_range_is_rejected_and_the_crystal_still_works() {
     assert!(crystal.absence(&[0, i64::MAX, 0]).is_err());
     assert!(crystal.broken_condition(&[0, i64::MAX, 0]).is_err());
     assert!(crystal.absences(&[1, -1, 1]).is_err());
+    assert!(crystal.merged_absences(&[1, -1, 1]).is_err());
     assert!(crystal.absence(&[0, 99_999, 0]).unwrap().is_some());
 }
 
@@ -120,6 +135,15 @@ fn the_memory_that_a_refused_list_takes_is_bounded_by_its_limit() {
 }
 
 #[test]
+fn a_merged_list_takes_no_memory_for_the_equivalents_that_it_leaves_out() {
+    let generators = ["-y,x,z", "z,x,y", "-x,-y,-z", "x,y+1/2,z+1/2"];
+    let salt = grow(boxed(5.64, 5.64, 5.64), &generators, &[]).unwrap();
+    let megabyte = || stet::Limits::new().memory(1 << 20);
+    assert!(megabyte().run(|| salt.merged_absences(&[20; 3])).is_ok());
+    assert!(megabyte().run(|| salt.absences(&[20; 3])).is_err());
+}
+
+#[test]
 fn the_reduced_crystal_outlives_the_one_that_it_came_from() {
     let generators = ["-y,x,z", "z,x,y", "-x,-y,-z", "x,y+1/2,z+1/2"];
     let salt = grow(boxed(5.64, 5.64, 5.64), &generators, &[[0.0; 3], [0.5; 3]]).unwrap();
@@ -137,7 +161,8 @@ fn threads_that_share_a_crystal_get_the_same_answers() {
     let answers = || {
         let reduced = salt.reduced().unwrap();
         let absences = (salt.absences(&[4; 3]).unwrap(), salt.conditions().unwrap());
-        (salt.fill().unwrap(), reduced.fill().unwrap(), absences)
+        let merged = salt.merged_absences(&[4; 3]).unwrap();
+        (salt.fill().unwrap(), reduced.fill().unwrap(), absences, merged)
     };
     let alone = answers();
     std::thread::scope(|scope| {

@@ -151,3 +151,28 @@ fn nearly_the_largest_search_that_the_defaults_allow() {
         Err(stet::Error::Failed(Refusal::TooManyReflections { size: 200_201_625, .. }))
     ));
 }
+
+/// The number of ways to choose h ≥ k ≥ l from this many values, which is a cube's sets of equivalents.
+fn cubic_sets(values: usize) -> usize {
+    values * (values + 1) * (values + 2) / 6
+}
+
+#[test]
+fn a_list_that_is_too_long_is_given_once_it_is_merged() {
+    // Unmerged, it would have 6.1 million absences.
+    let salt = cube(5.64, "x,y+1/2,z+1/2", 0);
+    let merged = timed("merging six million", || salt.merged_absences(&[100; 3]).unwrap());
+    let (all_even, all_odd) = (cubic_sets(51), cubic_sets(50));
+    assert_eq!(merged.len(), cubic_sets(101) - all_even - all_odd);
+}
+
+#[test]
+#[ignore = "it takes a gigabyte, so slow/largest.sh runs it"]
+fn nearly_the_largest_merged_searches_that_the_defaults_allow() {
+    for (centering, allowed) in [("x,y,z", cubic_sets(292)), ("x+1/8,y,z", cubic_sets(37))] {
+        let crystal = cube(100.0, centering, 0);
+        let what = format!("merging 198 million reflections with {centering}");
+        let merged = timed(&what, || crystal.merged_absences(&[291; 3]).unwrap());
+        assert_eq!(merged.len(), cubic_sets(292) - allowed);
+    }
+}
