@@ -186,7 +186,14 @@ pub spec fn Group.translations(self) -> [operation.Point] {
 }
 
 // Returns the point group.
-pub fn Group.rotations(self) -> List<Matrix> { Set.of(@operations.map(op => op.rotation)).keys() }
+pub fn Group.rotations(self) -> List<Matrix> {
+  claim every op in @operations { result.has(op.rotation) }
+  claim every rotation in result {
+    any op in @operations { op.rotation == rotation }
+  }
+
+  Set.of(@operations.map(op => op.rotation)).keys()
+}
 
 // What holds of the operations at each stage of the search.
 spec fn is_sound(operations: [Operation], seen: Set<Operation>, generators: [Operation]) -> Bool {
@@ -265,4 +272,45 @@ proof fn is_closed_at(operations: [Operation], generators: [Operation], first: O
   prove has_product(operations, partial, generator)
   whole = operations.first_where(op => op.is_product(partial, generator)) else return
   operation.products_associate(first, operations[i], generator, partial, second, whole)
+}
+
+// The group's own operation that does `first` and then `second`.
+pub spec fn Group.product(self, first: Operation, second: Operation) -> Operation {
+  opaque
+
+  require @operations.has(first), @operations.has(second)
+
+  claim @operations.has(result) and result.is_product(first, second)
+
+  @operations.first_where(op => op.is_product(first, second)) else operation.identity
+}
+
+// An operation of the group that undoes this one's rotation, though perhaps not its shift.
+pub spec fn Group.turn_back(self, op: Operation) -> Operation {
+  opaque
+
+  require @operations.has(op)
+
+  claim @operations.has(result) and matrix.is_product(matrix.identity, op.rotation, result.rotation)
+
+  back = @power(op, 11)
+  proof order.powers_go_on(op.rotation, 11, back.rotation, @product(back, op).rotation)
+  back
+}
+
+spec fn Group.power(self, op: Operation, n: Int) -> Operation {
+  opaque
+
+  require @operations.has(op), n >= 0
+  decreases n
+
+  claim @operations.has(result) and order.is_power(result.rotation, op.rotation, n)
+
+  proof order.powers_begin(op.rotation)
+
+  if n == 0 { return operation.identity }
+  last = @power(op, n - 1)
+  next = @product(last, op)
+  proof order.powers_go_on(op.rotation, n - 1, last.rotation, next.rotation)
+  next
 }

@@ -44,6 +44,24 @@ pub spec fn is_endless(rotation: Matrix) -> Bool {
   every n: Int { n < 1 or not is_identity_after(rotation, n) }
 }
 
+// Whether a matrix is rⁿ.
+pub spec fn is_power(m: Matrix, r: Matrix, n: Int) -> Bool {
+  opaque
+
+  every i: Axis {
+    every j: Axis { m[i][j] == power(r, n, i, j) }
+  }
+}
+
+pub proof fn powers_begin(r: Matrix) { claim is_power(matrix.identity, r, 0) }
+
+pub proof fn powers_go_on(r: Matrix, n: Int, last: Matrix, next: Matrix) {
+  require n >= 0, is_power(last, r, n), matrix.is_product(next, r, last)
+
+  claim is_power(next, r, n + 1)
+  claim if is_periodic(r) and n == 11 { next == matrix.identity }
+}
+
 spec fn is_identity_after(r: Matrix, n: Int) -> Bool {
   every i: Axis {
     every j: Axis { power(r, n, i, j) == power(r, 0, i, j) }
