@@ -346,6 +346,36 @@ export fn Crystal.absences(self, limits: IndexLimits) -> List<Absence> fails Ref
 // the one that's kept has the largest h, then k, then l. `max_absences` counts only the ones that
 // are kept.
 export fn Crystal.merged_absences(self, limits: IndexLimits) -> List<Absence> fails Refusal {
+  claim if succeeds {
+    every found in result {
+      found.is_justified(@operations())
+        and absence.is_within(found.reflection, limits)
+        and @absence(found.reflection) == found
+    }
+  }
+
+  claim if succeeds {
+    absence.is_in_order(result) and equivalence.are_distinct(result, @operations())
+  }
+
+  // No absence is lost: each is listed, or else a larger equivalent is.
+  claim if succeeds {
+    every hkl: Reflection {
+      if absence.is_within(hkl, limits) and absence.is_forced(hkl, @operations()) {
+        equivalence.stands_for(result, hkl, @operations())
+      }
+    }
+  }
+
+  // It's answered exactly when both the search and the merged list are within their limits.
+  claim if succeeds {
+    absence.search_size(limits) <= @options.max_reflections and result.size <= @options.max_absences
+  }
+
+  claim if fails refusal {
+    equivalence.is_fair(refusal, limits, @operations(), @options, _ => true)
+  }
+
   equivalence.merged_list(limits, @group, @options, _ => true)
 }
 
@@ -408,6 +438,51 @@ export fn Crystal.absences_to_resolution(self, min_spacing: F64) -> List<Absence
 // Reflections that merely have the same spacing stay apart.
 export fn Crystal.merged_absences_to_resolution(self, min_spacing: F64) -> List<Absence>
     fails Refusal {
+  claim if succeeds {
+    every found in result {
+      found.is_justified(@operations())
+        and @resolves(found.reflection, min_spacing)
+        and @absence(found.reflection) == found
+    }
+  }
+
+  claim if succeeds {
+    absence.is_in_order(result) and equivalence.are_distinct(result, @operations())
+  }
+
+  // No absence is lost: each is listed, or else a larger equivalent is.
+  claim if succeeds {
+    every hkl: Reflection {
+      if @resolves(hkl, min_spacing)
+          and @spans(hkl, min_spacing)
+          and absence.is_forced(hkl, @operations()) {
+        equivalence.stands_for(result, hkl, @operations())
+      }
+    }
+  }
+
+  // A resolution that makes sense is answered exactly when both the search and the merged list are
+  // within their limits.
+  claim if succeeds {
+    result.size <= @options.max_absences and any limits: IndexLimits {
+      @are_limits_for(limits, min_spacing)
+        and absence.search_size(limits) <= @options.max_reflections
+    }
+  }
+
+  claim if fails refusal and refusal is not :bad_resolution(_) {
+    any limits: IndexLimits {
+      @are_limits_for(limits, min_spacing)
+        and equivalence.is_fair(
+          refusal,
+          limits,
+          @operations(),
+          @options,
+          hkl => @resolves(hkl, min_spacing),
+        )
+    }
+  }
+
   (limits, reach) = @search_to(min_spacing)
   reciprocal = @metric.reciprocal()
   equivalence.merged_list(

@@ -82,7 +82,7 @@ pub spec fn is_in_order(absences: [Absence]) -> Bool {
   }
 }
 
-spec fn is_before(hkl: Reflection, h: Int, k: Int, l: Int) -> Bool {
+pub spec fn is_before(hkl: Reflection, h: Int, k: Int, l: Int) -> Bool {
   hkl[0] < h or (hkl[0] == h and (hkl[1] < k or (hkl[1] == k and hkl[2] < l)))
 }
 
@@ -96,7 +96,7 @@ pub spec fn search_size(limits: IndexLimits) -> Int {
 }
 
 // Whether these are true absences that are wanted and within the limits, each once and in order.
-spec fn are_wanted(
+pub spec fn are_wanted(
   found: [Absence],
   limits: IndexLimits,
   operations: [Operation],
@@ -170,6 +170,9 @@ pub fn list(
   is_wanted: pure fn(Reflection) -> Bool,
 ) -> List<Absence> fails Refusal {
   claim if succeeds { are_wanted(result, limits, operations, is_wanted) }
+  claim if succeeds {
+    every each in result { find(each.reflection, operations) == each }
+  }
 
   claim if succeeds {
     every hkl: Reflection {
@@ -204,6 +207,7 @@ pub fn list(
         invariant lists_before(found, h, k, l, limits, operations, is_wanted)
         invariant are_wanted(found, limits, operations, is_wanted)
         invariant every each in found { is_before(each.reflection, h, k, l) }
+        invariant every each in found { find(each.reflection, operations) == each }
 
         // This is what bounds the memory of a call that's refused.
         invariant found.size <= options.max_absences

@@ -185,14 +185,17 @@ pub spec fn Group.translations(self) -> [operation.Point] {
   @operations.filter(op => op.rotation == matrix.identity).map(op => op.shift)
 }
 
+// An operation's matrix. Its entries are small enough to multiply a reflection by.
+pub type Rotation = Matrix where matrix.is_small(it)
+
 // Returns the point group.
-pub fn Group.rotations(self) -> List<Matrix> {
+pub fn Group.rotations(self) -> List<Rotation> {
   claim every op in @operations { result.has(op.rotation) }
   claim every rotation in result {
     any op in @operations { op.rotation == rotation }
   }
 
-  Set.of(@operations.map(op => op.rotation)).keys()
+  Set<Rotation>.of(@operations.map(op => op.rotation)).keys()
 }
 
 // What holds of the operations at each stage of the search.

@@ -153,3 +153,86 @@ pub proof fn equivalent_is_absent(symmetry: Group, hkl: Reflection, other: Refle
     image_is_absent(symmetry, op, guilty, opposite(hkl), other)
   }
 }
+
+proof fn largest_are_distinct(
+  merged: [Absence],
+  limits: IndexLimits,
+  symmetry: Group,
+  is_wanted: pure fn(Reflection) -> Bool,
+) {
+  require absence.are_wanted(merged, limits, symmetry.operations, is_wanted)
+  require every each in merged {
+    is_largest(each.reflection, limits, symmetry.operations, is_wanted)
+  }
+
+  claim are_distinct(merged, symmetry.operations)
+
+  prove every i in 0..merged.size {
+    every j in 0..i {
+      not are_equivalent(merged[i].reflection, merged[j].reflection, symmetry.operations)
+    }
+  } by {
+    if are_equivalent(merged[i].reflection, merged[j].reflection, symmetry.operations) {
+      is_symmetric(symmetry, merged[i].reflection, merged[j].reflection)
+    }
+  }
+}
+
+// An absence that isn't the largest of its set has a larger equivalent, which is absent too. That
+// can't go on forever.
+proof fn largest_stand_for_all(
+  merged: [Absence],
+  hkl: Reflection,
+  limits: IndexLimits,
+  symmetry: Group,
+  is_wanted: pure fn(Reflection) -> Bool,
+) {
+  require absence.is_within(hkl, limits),
+    is_wanted(hkl),
+    absence.is_forced(hkl, symmetry.operations)
+  require every other: Reflection {
+    if absence.is_within(other, limits)
+        and is_wanted(other)
+        and absence.is_forced(other, symmetry.operations)
+        and is_largest(other, limits, symmetry.operations, is_wanted) {
+      any each in merged { each.reflection == other }
+    }
+  }
+
+  decreases (matrix.max_entry - hkl[0], matrix.max_entry - hkl[1], matrix.max_entry - hkl[2])
+
+  claim stands_for(merged, hkl, symmetry.operations)
+
+  if is_largest(hkl, limits, symmetry.operations, is_wanted) {
+    is_reflexive(symmetry, hkl)
+    return
+  }
+
+  prove every other: Reflection {
+    if is_rival(other, hkl, limits, is_wanted) and are_equivalent(hkl, other, symmetry.operations) {
+      stands_for(merged, hkl, symmetry.operations)
+    }
+  } by {
+    equivalent_is_absent(symmetry, hkl, other)
+    largest_stand_for_all(merged, other, limits, symmetry, is_wanted)
+    stands_for_smaller(merged, hkl, other, symmetry)
+  }
+}
+
+proof fn stands_for_smaller(
+  merged: [Absence],
+  hkl: Reflection,
+  other: Reflection,
+  symmetry: Group,
+) {
+  require is_smaller(hkl, other), are_equivalent(hkl, other, symmetry.operations)
+  require stands_for(merged, other, symmetry.operations)
+
+  claim stands_for(merged, hkl, symmetry.operations)
+
+  kept = merged.first_where(
+    each => are_equivalent(other, each.reflection, symmetry.operations)
+      and not is_smaller(each.reflection, other)
+  ) else return
+  is_transitive(symmetry, hkl, other, kept.reflection)
+}
