@@ -45,8 +45,6 @@ proof fn inverse_turns_back(r: Matrix, back: Matrix, from: Reflection, to: Refle
 
 pub proof fn is_reflexive(symmetry: Group, hkl: Reflection) {
   claim are_equivalent(hkl, hkl, symmetry.operations)
-
-  prove turns(symmetry.operations[0].rotation, hkl, hkl)
 }
 
 pub proof fn is_symmetric(symmetry: Group, a: Reflection, b: Reflection) {
@@ -60,6 +58,8 @@ pub proof fn is_symmetric(symmetry: Group, a: Reflection, b: Reflection) {
     inverse_turns_back(op.rotation, back.rotation, a, b)
   } else {
     opposites_turn_alike(op.rotation, opposite(a), b)
+
+    // The way back from b ends at the opposite of a, which counts too.
     inverse_turns_back(op.rotation, back.rotation, opposite(a), b)
   }
 }
