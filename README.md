@@ -41,6 +41,7 @@ fn main() -> Result<(), Box<dyn std::error::Error>> {
 | `absence(&[h, k, l])` | The operation that forces a reflection to be absent, if one does |
 | `absences(&[h, k, l])` | Every absence with indices within plus or minus these |
 | `absences_to_resolution(d)` | Every absence whose spacing is at least `d` Å |
+| `merged_absences(&[h, k, l])`, `merged_absences_to_resolution(d)` | Those lists, with one absence for each set of equivalents |
 | `conditions()` | The reflection conditions, such as `0kl: k+l=4n, k=2n`, in families |
 | `broken_condition(&[h, k, l])` | The first of those that a reflection breaks, and the first test there that it fails |
 
@@ -60,6 +61,13 @@ Lengths are in ångströms, angles in degrees and positions in fractional coordi
 An atom that's typed within half of `merge_distance` of its mirror, axis or center is put on it. So the default allows for rounding to two decimal places if the cell's longest diagonal is under 30 Å, as in a cube of 17 Å, and to three if it's under 300 Å. In a larger cell, type another place, or raise `merge_distance` to over a hundredth of that diagonal for two places, or a thousandth for three. A coordinate that's cut short, such as 0.66 for 2/3, can be twice as far out.
 
 Filling a cell with two million sites takes about 0.4 s, and so does searching a million reflections.
+
+## Merged lists
+Spinel has 3,432 absences to 0.8 Å, and `merged_absences_to_resolution(0.8)` gives the 109 different ones, in order of h, then k, then l.
+
+- Two reflections are equivalent if an operation of the group carries one into the other, or into its opposite. So (h k l) and (-h -k -l) always are. Those that merely have the same spacing, such as (3 0 0) and (2 2 1) in a cube, stay apart.
+- The one that's kept has the largest h, then k, then l, and is explained just as `absence` explains it.
+- It's always one that the unmerged list has. So with indices up to 1, 1 and 1, calcite shows (1 1 1), and not its equivalent (2 -1 1).
 
 ## Reflection conditions
 `conditions()` gives spinel these three families:
@@ -88,11 +96,11 @@ A class's name uses the earliest indices that give the others by whole coefficie
 Neither call searches the reflections, and neither has a limit. With 512 lattice points, each takes about 10 ms, or 50 ms in a long supercell with six zones that no indices can name. The time for such zones grows as the square of the supercell's length, so with `max_lattice_points` raised to 10,000, that crystal takes 30 s, where a cube of 9,261 takes 0.2 s. `broken_condition` works the conditions out again on each call.
 
 ## Limits on a list of absences
-Both lists are given whole or refused, and one that's exactly at a limit is given. The first of these refusals that applies is the one that you get:
+Each list, merged or not, is given whole or refused, and one that's exactly at a limit is given. The first of these refusals that applies is the one that you get:
 
 1. `BadResolution`, if `d` isn't positive or would take an index past 100,000.
 2. `TooManyReflections`, before any searching, if the search is over `max_reflections`. With indices up to H, K and L, a search has (2H+1)(2K+1)(2L+1) reflections. For a resolution, those are a/d, b/d and c/d, eased by one part in a billion and rounded down.
-3. `TooManyAbsences`, as soon as one more than `max_absences` has been found.
+3. `TooManyAbsences`, as soon as one more than `max_absences` has been found. A merged list counts only those that it keeps, though its search is as large as the unmerged one's.
 
 After a refusal the crystal works as before. A reduced crystal keeps the limits, and counts in its own indices. `absence`, which asks about one reflection, has neither limit.
 
@@ -105,8 +113,10 @@ This is what the largest jobs that the defaults allow cost, on one core:
 | The same under 48, by indices. That's the most that a primitive cell has | 80 s | 3 MB |
 | Listing 5 million absences of rock salt | 3.5 s | 1.25 GB |
 | Refusing a longer list of them | 3 s | 0.63 GB |
+| Merging rock salt's absences among 200 million reflections into 3.2 million | 10 s | 0.8 GB |
+| Merging under 48 operations with indices up to 0, 499 and 100,000, where few equivalents are within reach | 50 s | 3 MB |
 
-A list takes about 250 bytes for each absence, so raise `max_absences` only as far as your memory allows. A reflection that isn't absent is tried against every operation. In a centered cell or a supercell at least half are absent, so a long search soon reaches `max_absences`. The exception is a search by indices that leaves out a supercell's absences, such as one with L = 0 in a supercell along c. Under 12,000 operations that takes over 0.1 ms a reflection, so the defaults allow one of hours.
+A list takes about 250 bytes for each absence, so raise `max_absences` only as far as your memory allows. A reflection that isn't absent is tried against every operation. In a centered cell or a supercell at least half are absent, so a long search soon reaches `max_absences`, or up to 48 times later if it's merged. The exception is a search by indices that leaves out a supercell's absences, such as one with L = 0 in a supercell along c. Under 12,000 operations that takes over 0.1 ms a reflection, so the defaults allow one of hours.
 
 ## What's proved
 Each proof is about the calls that return. Overflow is checked at run time, and would reach Rust as an error. That a sound crystal is accepted at all is only tested.
@@ -119,13 +129,14 @@ Each proof is about the calls that return. Overflow is checked at run time, and 
 - **Absences.** `absence`, and `absences` if it answers, report a reflection exactly when one of the group's operations leaves its indices alone and shifts its phase, and they name such an operation. That operation's copy of an atom is out of phase with it by the same amount, wherever the atom is. Centering is blamed whenever it's enough, and otherwise a screw axis or a glide plane, by whether the operation keeps the hand. Both lists are in order, and have no reflection twice. That this rule misses no reflection whose waves always cancel is only tested.
 - **Conditions.** A reflection, however high its indices, breaks a listed condition exactly when one of the group's operations forces it to be absent. Each test's operation is in the group, is of the kind that it says, and forces every reflection of the class that fails the test. `broken_condition` answers exactly when `absence` does, with the first condition that's broken and its first test that's failed. That's all proved of the numbers in a class and a test. Their words, which classes are listed, which tests are chosen, that each condition is complete by itself, that the operation is the earliest, the families, their order and what's implied are only tested. So is that the origin and the generators change nothing.
 - **Resolution.** If it answers, `absences_to_resolution(d)` lists only true absences whose spacing is at least `d`, and lists every one of those that has |h| ≤ a/d, |k| ≤ b/d and |l| ≤ c/d, with each bound eased by one part in a billion. In exact geometry that's all of them. That step, working out a spacing, and when a resolution is called bad are only tested.
-- **Limits.** Unless its resolution is called bad, a list is answered exactly when its search is within `max_reflections` and its length is within `max_absences`. A refusal gives the true limit, and the true size of a search. If both are over, the search is blamed, and no reflection is tried. A crystal and its reduced crystal have the limits that you gave. Measuring a, b and c, the memory that a call takes, and a refusal's words are only tested.
+- **Merging.** No two absences in a merged list are equivalent. Each is within the request, is just what `absence` gives for that reflection, and is in order. Every absence that the two points above promise is on the merged list too, or else an equivalent with a larger h, then k, then l is. Equivalents are all absent or all allowed.
+- **Limits.** Unless its resolution is called bad, a list, merged or not, is answered exactly when its search is within `max_reflections` and its length is within `max_absences`. A refusal gives the true limit, and the true size of a search. If both are over, the search is blamed, and no reflection is tried. A crystal and its reduced crystal have the limits that you gave. Measuring a, b and c, the memory that a call takes, and a refusal's words are only tested.
 - **The reduced crystal.** Its edges have the same hand. Each atom is at the same place, with the same label. Each operation is carried over and moves every point as it did before, and no other is added. That the reduced edges span just the crystal's lattice is checked on every call. That the cell is Niggli's, and the floats that give its edges, lengths and angles, are only tested.
 
 ## What's tested
 - **Rounding.** What the default allows for is tried with the worst error in all eight directions, in the largest cell that it covers. That's done for all 32 site symmetries in every orientation, on cubic, hexagonal and two kinds of rhombohedral axes, and for each special position in 24ths of the 16 space groups below.
 - **Known answers.** The tests have the orders, Wyckoff multiplicities and reflection conditions of 16 space groups, written from memory of International Tables and not compared with another program. They also have over 2,000 Niggli cells.
-- **A plain model.** Generated subgroups in slanted settings are compared with floating-point strains, sites, spacings and structure factors, and with their own reduced cells. Each atom's move is compared too, down to the smallest cell that's allowed. Their lists of absences are asked for with each limit just under, at and far over what's needed.
+- **A plain model.** Generated subgroups in slanted settings are compared with floating-point strains, sites, spacings and structure factors, and with their own reduced cells. Each atom's move is compared too, down to the smallest cell that's allowed. Their lists of absences are asked for with each limit just under, at and far over what's needed. Their merged lists are compared with the whole ones, weeded a set at a time.
 - **Conditions.** Generated subgroups in slanted supercells of up to nine times the volume are compared with a model that tries every possible test on a box of reflections. They're also compared with themselves at another origin, from other generators. The printed lines are checked for spinel, garnet, calcite and a dozen other groups.
 - **Reading.** Every decimal shift of up to six places is tried.
-- **Extremes.** Needles, nearly flat cells and very slanted edges have to work or be refused. The Rust tests run the largest jobs, and share a crystal between threads. `sh slow/largest.sh` runs the two that are slowest.
+- **Extremes.** Needles, nearly flat cells and very slanted edges have to work or be refused. The Rust tests run the largest jobs, and share a crystal between threads. `sh slow/largest.sh` runs the three that are slowest.
