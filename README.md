@@ -119,18 +119,31 @@ This is what the largest jobs that the defaults allow cost, on one core:
 A list takes about 250 bytes for each absence, so raise `max_absences` only as far as your memory allows. A reflection that isn't absent is tried against every operation. In a centered cell or a supercell at least half are absent, so a long search soon reaches `max_absences`, or up to 48 times later if it's merged. The exception is a search by indices that leaves out a supercell's absences, such as one with L = 0 in a supercell along c. Under 12,000 operations that takes over 0.1 ms a reflection, so the defaults allow one of hours.
 
 ## What's proved
-Each proof is about the calls that return. Overflow is checked at run time, and would reach Rust as an error. That a sound crystal is accepted at all is only tested.
+Each proof is about the calls that return. Overflow is checked at run time, and would reach Rust as an error.
 
-- **The group.** A crystal's operations include the identity and every generator, and the product of any two of them. None is listed twice, and each is a product of the generators. Reading a generator from its text is only tested.
-- **What's accepted.** Every operation of a new crystal has a rotation of finite order, and keeps the lengths and angles of three edges to within the tolerances. Measuring a length or an angle, and that those edges are the shortest, are only tested.
-- **What's refused.** An operation that a refusal blames is a generator or a product of them. If it's called endless, no number of repeats brings back the identity. If it's called a misfit, it changes that length or angle from the one value to the other, which is more than the tolerance. If there are said to be too many lattice points, there are. The other refusals, and the wording of them all, are only tested.
-- **Settling.** Every atom is kept, with its label and in its order. Each operation that moved it by no more than `merge_distance` leaves it exactly in place, and none of its other images is that close. An atom with no such near copy isn't moved. That the place is fixed by those operations is checked on every call. That it's the nearest such place, measuring a distance (`moved` included), and reading coordinates from floats are only tested.
-- **Copies.** `fill` gives each atom's settled place first, and all of its images, each once and with an operation that puts it there. Each coordinate is at least 0, is less than 1, and is right to 10⁻¹⁴. Every operation takes each copy to a copy.
-- **Absences.** `absence`, and `absences` if it answers, report a reflection exactly when one of the group's operations leaves its indices alone and shifts its phase, and they name such an operation. That operation's copy of an atom is out of phase with it by the same amount, wherever the atom is. Centering is blamed whenever it's enough, and otherwise a screw axis or a glide plane, by whether the operation keeps the hand. Both lists are in order, and have no reflection twice. That this rule misses no reflection whose waves always cancel is only tested.
-- **Conditions.** A reflection, however high its indices, breaks a listed condition exactly when one of the group's operations forces it to be absent. Each test's operation is in the group, is of the kind that it says, and forces every reflection of the class that fails the test. `broken_condition` answers exactly when `absence` does, with the first condition that's broken and its first test that's failed. That's all proved of the numbers in a class and a test. Their words, which classes are listed, which tests are chosen, that each condition is complete by itself, that the operation is the earliest, the families, their order and what's implied are only tested. So is that the origin and the generators change nothing.
-- **Resolution.** If it answers, `absences_to_resolution(d)` lists only true absences whose spacing is at least `d`, and lists every one of those that has |h| ≤ a/d, |k| ≤ b/d and |l| ≤ c/d, with each bound eased by one part in a billion. In exact geometry that's all of them. That step, working out a spacing, and when a resolution is called bad are only tested.
-- **Merging.** No two absences in a merged list are equivalent. Each is within the request, is just what `absence` gives for that reflection, and is in order. Every absence that the two points above promise is on the merged list too, or else an equivalent with a larger h, then k, then l is. Equivalents are all absent or all allowed.
-- **Limits.** Unless its resolution is called bad, a list, merged or not, is answered exactly when its search is within `max_reflections` and its length is within `max_absences`. A refusal gives the true limit, and the true size of a search. If both are over, the search is blamed, and no reflection is tried. A crystal and its reduced crystal have the limits that you gave. Measuring a, b and c, the memory that a call takes, and a refusal's words are only tested.
+The points below rely on these jobs, which are only tested:
+
+- Accepting a sound crystal at all.
+- Reading an operation from its text, and an atom's coordinates from floats.
+- Measuring a length, an angle, a distance or a spacing.
+- Putting an operation, an absence, a condition or a refusal into words.
+
+Given those, this is what's proved:
+
+- **The group.** A crystal's operations include the identity and every generator, and the product of any two of them. None is listed twice, and each is a product of the generators.
+- **What's accepted.** Every operation of a new crystal has a rotation of finite order, and keeps the lengths and angles of three edges to within the tolerances. That those edges are the shortest is only tested.
+- **What's refused.** An operation that a refusal blames is a generator or a product of them. If it's called endless, no number of repeats brings back the identity. If it's called a misfit, it changes the length or angle as the refusal says, and by more than the tolerance. If there are said to be too many lattice points, there are. The other reasons for refusing a crystal are only tested.
+- **Atoms on mirrors and axes.** Every atom is kept, with its label and in its order. If an operation puts a copy within `merge_distance` of where you typed the atom, the atom ends up at a place that the operation leaves exactly alone. That's checked on every call. No other copy is within `merge_distance` of that place, and an atom with no near copy isn't moved. How far an atom moves, and that it goes to the nearest such place, are only tested.
+- **Copies.** `fill` gives the place where each atom ended up, and then all of its copies, each once and with an operation that puts it there. Every operation takes each copy to a copy. Each coordinate is at least 0 and less than 1. Copying adds an error of under 10⁻¹⁴, though a coordinate that you give with over six decimal places is kept only to about 10⁻¹⁰.
+- **Absences.** `absence` calls a reflection absent exactly when one of the group's operations leaves its indices alone and shifts its phase, and it names such an operation. `absences` lists just those that are within your indices, in order and each once. The named operation's copy of an atom is out of phase with it by the same amount, wherever the atom is. Centering is blamed whenever it's enough, and otherwise a screw axis or a glide plane, by whether the operation keeps the hand. That this rule misses no reflection whose waves always cancel is only tested.
+- **Resolution.** `absences_to_resolution(d)` lists only true absences whose measured spacing is at least `d`, in order and each once. It lists every one of those that has |h| ≤ a/d, |k| ≤ b/d and |l| ≤ c/d. That no others exist is only tested. The spacing and those bounds are eased by one part in a billion to allow for rounding. On very slanted axes rounding can be larger than that, and an absence whose spacing is almost exactly `d` can be left off (see REVIEWS.md).
+- **Merging.** No two absences in a merged list are equivalent. Each is within the request, is just what `absence` gives for that reflection, and is in order. Each absence of the unmerged list is on the merged one, or has an equivalent there with a larger h, then k, then l. Equivalents are all absent or all allowed.
+- **Limits.** Unless its resolution is called bad, a list, merged or not, is given exactly when its search is within `max_reflections` and its length is within `max_absences`. A refusal gives the true limit, and the true size of a search. If both are over, the search is blamed, and no reflection is tried. A crystal and its reduced crystal have the limits that you gave. Which resolutions are called bad, and the memory that a call takes, are only tested.
+- **Conditions.** A reflection, however high its indices, breaks a listed condition exactly when one of the group's operations forces it to be absent. Each test's operation is in the group, is of the kind that it says, and forces every reflection of the class that fails the test. `broken_condition` finds a breach exactly when `absence` finds an absence, and gives the first condition that's broken and its first test that's failed. These are only tested:
+  - Which classes are listed, which tests are chosen, and that the named operation is the earliest.
+  - That each condition is complete by itself.
+  - The families, their order, and which are implied.
+  - That another origin or other generators give the same conditions.
 - **The reduced crystal.** Its edges have the same hand. Each atom is at the same place, with the same label. Each operation is carried over and moves every point as it did before, and no other is added. That the reduced edges span just the crystal's lattice is checked on every call. That the cell is Niggli's, and the floats that give its edges, lengths and angles, are only tested.
 
 ## What's tested
