@@ -1,11 +1,13 @@
 // On very slanted axes, a crystal has to get the answers that it gets on ordinary ones.
 
+import random
 import /crystal { Crystal }
 import /engine/absence { Absence }
 import /engine/cell { Cell }
-import /engine/matrix { Vector }
+import /engine/matrix { Matrix, Vector }
+import /engine/operation { Operation }
 import /engine/options { Options }
-import /engine/samples { cell_of, has_shape, texts }
+import /engine/samples { Sample, Slant, cell_of, closed, has_shape, slanted_edges, texts }
 
 fn grown(cell: Cell, generators: Str) -> Crystal {
   Crystal.new(cell, texts(generators), [], Options {})
@@ -63,4 +65,110 @@ test "an absence that's just within the resolution is listed, and one just outsi
   merged = indices(crystal.merged_absences_to_resolution(spacing))
   expect (whole.size, merged.size) == sizes
   expect whole.has([7, 3, -3]) == is_within and merged.has([7, 3, -3]) == is_within
+}
+
+// Returns the dot products of ordinary edges that the sample fits. They're whole, so the lengths
+// and spacings that are expected below have no rounding until their last step.
+fn products_of(sample: Sample) -> Matrix {
+  match sample {
+    :p1 | :p_1 => [[50, -23, -14], [-23, 69, 13], [-14, 13, 94]]
+    :p21_c | :c2_m => [[125, 0, -61], [0, 69, 0], [-61, 0, 94]]
+    :p212121 | :pnma | :fdd2 => [[125, 0, 0], [0, 69, 0], [0, 0, 94]]
+    :p42_mnm | :i41_amd => [[69, 0, 0], [0, 69, 0], [0, 0, 125]]
+    :r_3c | :p61 | :p63_mmc => [[68, -34, 0], [-34, 68, 0], [0, 0, 171]]
+    :pa_3 | :fm_3m | :fd_3m | :ia_3d => matrix.diagonal(125)
+  }
+}
+
+// A sample on other edges, which are given in terms of its ordinary ones.
+data Setting { sample: Sample, edges: Matrix }
+
+fn Setting.cell(self) -> Cell {
+  g = matrix.product(@edges, matrix.product(products_of(@sample), matrix.transposed(@edges)))
+  [a, b, c] = matrix.map([0, 1, 2], i => F64(g[i][i]).sqrt())
+  [alpha, beta, gamma] = matrix.map(
+    [(1, 2), (0, 2), (0, 1)],
+    ((i, j)) => F64(g[i][i] * g[j][j] - g[i][j] * g[i][j]).sqrt().atan2(F64(g[i][j])).to_degrees(),
+  )
+  Cell { a, b, c, alpha, beta, gamma }
+}
+
+// Returns a·b·c over the volume. A cell counts as flat if that's over a million.
+fn Setting.slant(self) -> F64 {
+  cell = @cell()
+  cell.a * cell.b * cell.c / F64(matrix.determinant(products_of(@sample))).sqrt()
+}
+
+// Returns the sample's operations, apart from any whose coefficients are too large on these edges.
+fn Setting.operations(self) -> List<Operation> {
+  to_old = matrix.transposed(@edges)
+  to_new = matrix.adjugate(to_old)
+  closed(@sample.generators).operations.filter_map(op => {
+    rotation = matrix.product(to_new, matrix.product(op.rotation, to_old))
+    shift = operation.wrapped(matrix.times_column(to_new, op.shift))
+    if matrix.is_small(rotation) { Operation { rotation, shift } } else { none }
+  })
+}
+
+fn Setting.grown(self) -> Crystal {
+  Crystal.new(@cell(), @operations().map(op => "{op}"), [], Options {})
+}
+
+// Returns the share by which rounding the cell's own six numbers may have changed a length.
+fn Setting.doubt(self) -> F64 {
+  cell = @cell()
+  [x, y, z] = matrix.map([cell.alpha, cell.beta, cell.gamma], angle => angle.to_radians().sin())
+  4e-15 * @slant() * (1.0 + x * y * z * @slant())
+}
+
+// Returns a setting whose slant is anything up to the most that's accepted.
+fn drawn(sample: Sample, seed: u32) -> Setting {
+  var rng = random.new(seed), slants = List<Slant>()
+  most = 10.0.pow(5.99 * rng.float().sqrt())
+  var setting = Setting { sample, edges: matrix.identity }
+  while setting.slant() <= most {
+    slants.push(Slant { from: rng.below(3), to: rng.below(3), times: rng.below(5) - 2 })
+    setting.edges = slanted_edges(slants)
+  }
+
+  while slants.pop() is not none {
+    setting.edges = slanted_edges(slants)
+    if setting.operations().size == sample.order { break }
+  }
+
+  setting
+}
+
+test "the reduced edges are as long on any axes as on ordinary ones" (sample: Sample, seed: u32) {
+  setting = drawn(sample, seed)
+  found = setting.grown().reduced_cell().cell
+  expected = Setting { sample, edges: matrix.identity }.grown().reduced_cell().cell
+  for share in [found.a / expected.a, found.b / expected.b, found.c / expected.c] {
+    expect share.is_near(1.0, setting.doubt() + 1e-12)
+  }
+}
+
+fn spacing_of(hkl: Vector, sample: Sample) -> F64 {
+  g = products_of(sample)
+  (
+    F64(matrix.determinant(g)) / F64(matrix.dot(hkl, matrix.row_times(hkl, matrix.adjugate(g))))
+  ).sqrt()
+}
+
+test "on any axes, the first absences are listed at their spacing, and not just over it" (
+  sample: Sample,
+  seed: u32,
+) {
+  set_time_limit(120s)
+  absent = indices(Setting { sample, edges: matrix.identity }.grown().absences([2, 2, 2]))
+  widest = absent.map(hkl => spacing_of(hkl, sample)).max() else return
+  setting = drawn(sample, seed)
+  expected = absent
+    .filter(hkl => spacing_of(hkl, sample) == widest)
+    .map(hkl => matrix.times_column(setting.edges, hkl))
+    .sorted_by(hkl => (hkl[0], hkl[1], hkl[2]))
+
+  crystal = setting.grown()
+  expect indices(crystal.absences_to_resolution(widest * (1.0 - setting.doubt()))) == expected
+  expect crystal.absences_to_resolution(widest * (1.0 + 1.1e-9 + setting.doubt())).is_empty()
 }
