@@ -1,8 +1,10 @@
 // A unit cell's shape, and the lengths and angles that it gives to vectors in fractional
 // coordinates.
 
-import ./matrix { Matrix, Vector }
+import ./basis
+import ./matrix { Matrix, Triple, Vector }
 import ./refusal { Refusal }
+import ./wide { Wide }
 
 // Edges are in ångströms, and angles in degrees. Alpha is between b and c, beta between a and c,
 // and gamma between a and b.
@@ -17,8 +19,22 @@ pub const max_edge = 1e6
 // of zero. This is the least volume that counts, as a share of a * b * c.
 const min_volume_share = 1e-6
 
-// The dot products of a cell's edges with one another.
-pub type Metric { products: [[F64; 3]; 3] }
+// A cell whose volume is at least this share of a * b * c is measured on its own edges.
+const ordinary_volume_share = 0.1
+
+// Measures vectors that are given in terms of a cell's edges.
+//
+// On slanted axes a short vector is a small difference of long edges, and rounding their dot
+// products would swamp its length. So there the products are those of the lattice's short edges,
+// and each vector is first carried over to those, which is exact.
+pub type Metric {
+  // The dot products of the frame's edges with one another, or without a frame, of the cell's own.
+  products: [Triple; 3],
+  frame: Frame? = none,
+}
+
+// The rows of `edges` are short edges in terms of the cell's, and `inverse` goes the other way.
+type Frame { edges: Matrix, inverse: Matrix }
 
 pub fn Metric.of(cell: Cell) -> Metric fails Refusal {
   claim if fails refusal { refusal is :bad_edge(_, _) | :bad_angle(_, _) | :no_volume }
@@ -38,11 +54,31 @@ pub fn Metric.of(cell: Cell) -> Metric fails Refusal {
     products: [[cell.a * cell.a, ab, ac], [ab, cell.b * cell.b, bc], [ac, bc, cell.c * cell.c]],
   }
 
-  if metric.volume_squared() < (min_volume_share * cell.a * cell.b * cell.c).powi(2) {
+  volume_squared = metric.volume_squared()
+  if volume_squared < (min_volume_share * cell.a * cell.b * cell.c).powi(2) {
     fail Refusal.no_volume
   }
 
-  metric
+  if volume_squared >= (ordinary_volume_share * cell.a * cell.b * cell.c).powi(2) { return metric }
+
+  // Rough lengths are enough to find short edges. `Crystal.new` refuses a cell that has none.
+  edges = basis.shortened(matrix.identity, metric) catch _ { return metric }
+  inverse = matrix.divided(matrix.adjugate(edges), matrix.determinant(edges))
+  Metric { products: precise_products(cell, edges), frame: Frame { edges, inverse } }
+}
+
+// Returns the dot products of the rows of `edges`. In the flattest cell, their terms cancel to 13
+// digits.
+fn precise_products(cell: Cell, edges: Matrix) -> [Triple; 3] {
+  lengths = matrix.map([cell.a, cell.b, cell.c], length => Wide(length))
+  [bc, ac, ab] = matrix.map([cell.alpha, cell.beta, cell.gamma], angle => wide.cosine(angle))
+  cosines = [[Wide(1.0), ab, ac], [ab, Wide(1.0), bc], [ac, bc, Wide(1.0)]]
+
+  // Each edge in ångströms along a, b and c, and then its shadows on them.
+  parts =
+    matrix.map(edges, edge => matrix.map([0, 1, 2], i => lengths[i].times(Wide(F64(edge[i])))))
+  shadows = matrix.map(parts, edge => matrix.map(cosines, row => wide.dot(row, edge)))
+  matrix.map(parts, edge => matrix.map(shadows, shadow => wide.dot(edge, shadow).rounded))
 }
 
 // This form is exactly zero for a right angle.
@@ -64,19 +100,35 @@ pub fn Metric.reciprocal(self) -> Metric {
     for j in 0..3 { products[i][j] = @cofactor(i, j) / volume_squared }
   }
 
-  Metric { products }
+  frame = @frame.map(direct => Frame {
+    edges: matrix.transposed(direct.inverse),
+    inverse: matrix.transposed(direct.edges),
+  })
+
+  Metric { products, frame }
 }
 
 pub fn Metric.dot(self, u: Vector, v: Vector) -> F64 {
+  @dot_in_frame(@in_frame(matrix.floats(u)), @in_frame(matrix.floats(v)))
+}
+
+pub fn Metric.length(self, v: Vector) -> F64 {
+  carried = @in_frame(matrix.floats(v))
+  @dot_in_frame(carried, carried).sqrt()
+}
+
+fn Metric.in_frame(self, v: Triple) -> Triple {
+  if @frame is some(frame) { matrix.triple_times(v, frame.inverse) } else { v }
+}
+
+fn Metric.dot_in_frame(self, u: Triple, v: Triple) -> F64 {
   var total = 0.0
   for i in 0..3 {
-    for j in 0..3 { total += F64(u[i]) * F64(v[j]) * @products[i][j] }
+    for j in 0..3 { total += u[i] * v[j] * @products[i][j] }
   }
 
   total
 }
-
-pub fn Metric.length(self, v: Vector) -> F64 { @dot(v, v).sqrt() }
 
 // Returns the angle between two vectors, in degrees.
 pub fn Metric.angle(self, u: Vector, v: Vector) -> F64 {
@@ -86,17 +138,19 @@ pub fn Metric.angle(self, u: Vector, v: Vector) -> F64 {
 
 // Returns the mean of this metric's images, which a group of rotations leaves exactly as it is.
 pub fn Metric.averaged_over(self, rotations: [Matrix]) -> Metric {
+  edges = @frame?.edges else matrix.identity
   var products = [[0.0; 3]; 3]
   for rotation in rotations {
-    images = matrix.transposed(rotation)
+    images =
+      matrix.map(edges, edge => @in_frame(matrix.floats(matrix.times_column(rotation, edge))))
     for i in 0..3 {
       for j in 0..3 {
-        products[i][j] += @dot(images[i], images[j]) / F64(rotations.size)
+        products[i][j] += @dot_in_frame(images[i], images[j]) / F64(rotations.size)
       }
     }
   }
 
-  Metric { products }
+  Metric { products, frame: @frame }
 }
 
 // Returns the shape of the cell whose edges are the rows of `edges`, divided by `denominator`.
@@ -112,7 +166,7 @@ pub fn Metric.cell_with(self, edges: Matrix, denominator: Int) -> Cell {
   }
 }
 
-// Returns the metric of that same cell.
+// Returns the metric of that same cell, whose edges have to be short.
 pub fn Metric.with_edges(self, edges: Matrix, denominator: Int) -> Metric {
   var products = [[0.0; 3]; 3]
   for i in 0..3 {

@@ -33,3 +33,8 @@ test "averaging evens out the edges that a rotation swaps" {
   metric = Metric.of(Cell { ..cube, a: 1.0, b: 7.0 }).averaged_over([matrix.identity, swap])
   expect metric == Metric.of(cube)
 }
+
+test "the short diagonal of a nearly flat cell has the length that 60 digits give" {
+  flat = Cell { a: 1e5, b: 1e5, c: 1e5, alpha: 120.0, beta: 120.0, gamma: 119.9999999999 }
+  expect Metric.of(flat).length([1, 1, 1]).is_near(0.17386928681525018, 1e-15)
+}

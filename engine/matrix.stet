@@ -46,6 +46,18 @@ pub fn row_times(v: Vector, m: Matrix) -> Vector {
   ]
 }
 
+// A vector that needn't be whole. Where it is, arithmetic on it is exact up to 2⁵³.
+pub type Triple = [F64; 3]
+
+pub fn floats(v: Vector) -> Triple { [F64(v[0]), F64(v[1]), F64(v[2])] }
+
+pub fn triple_times(v: Triple, m: Matrix) -> Triple {
+  map(
+    transposed(m),
+    column => v[0] * F64(column[0]) + v[1] * F64(column[1]) + v[2] * F64(column[2]),
+  )
+}
+
 pub fn product(a: Matrix, b: Matrix) -> Matrix {
   [row_times(a[0], b), row_times(a[1], b), row_times(a[2], b)]
 }

@@ -63,14 +63,16 @@ proof fn coordinates_rise(x: F64, y: F64, at_x: Int, at_y: Int) {
   claim x < y
 }
 
-// Measures between points, across the cell's faces where that's shorter.
+// Measures between points, across the cell's faces where that's shorter. The metric is that of the
+// short edges.
 pub type Ruler { metric: Metric, short_edges: Basis }
 
 // The search for the shortest edges begins from the rows of `edges`.
 pub fn Ruler.new(metric: Metric, edges: Matrix) -> Ruler fails Refusal {
   claim if fails refusal { refusal is :too_skewed }
 
-  Ruler { metric, short_edges: Basis.new(basis.shortened(edges, metric), 1) }
+  short_edges = Basis.new(basis.shortened(edges, metric), 1)
+  Ruler { metric: metric.with_edges(short_edges.edges, 1), short_edges }
 }
 
 // Along a cell's shortest edges, rounding each coordinate finds the shortest way between two
@@ -86,9 +88,7 @@ fn Ruler.offset(self, from: Point, to: Point) -> Vector {
   matrix.map(along_short_edges, steps => (steps + half).floor_mod(steps_per_edge) - half)
 }
 
-fn Ruler.length(self, offset: Vector) -> F64 {
-  @metric.length(matrix.row_times(offset, @short_edges.edges)) / F64(steps_per_edge)
-}
+fn Ruler.length(self, offset: Vector) -> F64 { @metric.length(offset) / F64(steps_per_edge) }
 
 // Returns the distance between two points that are near one another, in ångströms. For others it
 // may be too large.
