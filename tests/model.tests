@@ -445,7 +445,7 @@ test "each whole sample group's merged list is the whole one weeded by hand" {
     == weeded(request.answer(crystal, is_merged: false), crystal)
 }
 
-test "a set isn't lost when rounding leaves only part of it within the resolution" {
+test "a set drops out of both lists at once, where rounding decides whether it's listed" {
   cell = Sample.r_3c.cell()
   crystal = Crystal.new(cell, texts(Sample.r_3c.generators), [], Options {})
   var sizes = Set<Int>()
@@ -460,6 +460,6 @@ test "a set isn't lost when rounding leaves only part of it within the resolutio
     expect crystal.merged_absences_to_resolution(spacing) == weeded(whole, crystal)
   }
 
-  // One list has the whole set, one has none of it, and another has a part.
-  expect sizes.size > 2
+  // Some lists have the whole set, and the others have none of it.
+  expect sizes.size == 2
 }
