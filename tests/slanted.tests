@@ -7,7 +7,7 @@ import /engine/cell { Cell }
 import /engine/matrix { Matrix, Vector }
 import /engine/operation { Operation }
 import /engine/options { Options }
-import /engine/samples { Sample, Slant, cell_of, closed, has_shape, slanted_edges, texts }
+import /engine/samples { Sample, Slant, Slants, cell_of, closed, has_shape, slanted_edges, texts }
 
 fn grown(cell: Cell, generators: Str) -> Crystal {
   Crystal.new(cell, texts(generators), [], Options {})
@@ -171,4 +171,32 @@ test "on any axes, the first absences are listed at their spacing, and not just 
   crystal = setting.grown()
   expect indices(crystal.absences_to_resolution(widest * (1.0 - setting.doubt()))) == expected
   expect crystal.absences_to_resolution(widest * (1.0 + 1.1e-9 + setting.doubt())).is_empty()
+}
+
+test "a set of equivalents is whole or missing, even at the float where it drops out" (
+  sample: Sample,
+  slants: Slants,
+  pick: u8,
+) {
+  set_time_limit(120s)
+  absent = indices(Setting { sample, edges: matrix.identity }.grown().absences([2, 2, 2]))
+  if absent.is_empty() { return }
+  own = absent[pick % absent.size]
+  setting = Setting { sample, edges: each(matrix.identity, slanted_edges(slants)) }
+  (crystal, hkl) = (setting.grown(), matrix.times_column(setting.edges, own))
+
+  // This closes in on the last resolution at which the reflection is listed.
+  var with_it = spacing_of(own, sample), without_it = with_it * (1.0 + 1.1e-9)
+  while without_it.bits() - with_it.bits() > 1 {
+    middle = (with_it + without_it) / 2.0
+    is_listed = indices(crystal.absences_to_resolution(middle)).has(hkl)
+    if is_listed { with_it = middle } else { without_it = middle }
+  }
+
+  operations = crystal.operations()
+  for spacing in [spacing_of(own, sample), with_it, without_it] {
+    listed = Set.of(indices(crystal.absences_to_resolution(spacing)))
+    expect listed.has(hkl) == (spacing != without_it)
+    expect listed.all(one => operations.all(op => listed.has(matrix.row_times(one, op.rotation))))
+  }
 }
