@@ -15,6 +15,7 @@ import ./engine/operation { Operation, Point }
 import ./engine/options { Options }
 import ./engine/order
 import ./engine/refusal { Refusal }
+import ./engine/resolution { Resolution }
 import ./engine/sites { Ruler }
 
 // A cell with its symmetry and its atoms. It never changes once it's made.
@@ -424,13 +425,12 @@ export fn Crystal.absences_to_resolution(self, min_spacing: F64) -> List<Absence
     }
   }
 
-  (limits, reach) = @search_to(min_spacing)
-  reciprocal = @metric.reciprocal()
+  (limits, wanted) = @search_to(min_spacing)
   absence.list(
     limits,
     @group.operations,
     @options,
-    reflection => reciprocal.length(reflection) <= reach,
+    reflection => wanted.includes(reflection, @group.operations),
   )
 }
 
@@ -483,39 +483,37 @@ export fn Crystal.merged_absences_to_resolution(self, min_spacing: F64) -> List<
     }
   }
 
-  (limits, reach) = @search_to(min_spacing)
-  reciprocal = @metric.reciprocal()
+  (limits, wanted) = @search_to(min_spacing)
   equivalence.merged_list(
     limits,
     @group,
     @options,
-    reflection => reciprocal.length(reflection) <= reach,
+    reflection => wanted.includes(reflection, @group.operations),
   )
 }
 
-// Returns the indices to search for a resolution, and the longest reciprocal vector that's within
-// it.
-fn Crystal.search_to(self, min_spacing: F64) -> (IndexLimits, F64) fails Refusal {
+// Returns the indices to search for a resolution, and the test of what's within it.
+fn Crystal.search_to(self, min_spacing: F64) -> (IndexLimits, Resolution) fails Refusal {
   if not min_spacing > 0.0 { fail Refusal.bad_resolution(min_spacing) }
 
-  // Rounding mustn't decide whether a reflection that's exactly at the limit is listed.
-  reach = (1.0 + 1e-9) / min_spacing
+  wanted = Resolution(min_spacing, @metric)
   var limits: IndexLimits = [0, 0, 0]
-  for axis, edge in matrix.identity {
-    invariant every i in 0..axis {
-      absence.is_limit_for(limits[i], @metric.length(matrix.identity[i]) * reach)
-    }
+  for axis, bound in wanted.bounds {
+    invariant every i in 0..axis { absence.is_limit_for(limits[i], wanted.bounds[i]) }
 
-    limits[axis] =
-      absence.limit_for(@metric.length(edge) * reach) else fail Refusal.bad_resolution(min_spacing)
+    limits[axis] = absence.limit_for(bound) else fail Refusal.bad_resolution(min_spacing)
   }
 
-  (limits, reach)
+  (limits, wanted)
 }
 
-// Whether the reflection's planes are at least this far apart, to one part in a billion.
+// Whether the reflection's planes are at least this far apart, to one part in a billion. In the
+// outer half of that margin, its equivalents' have to be too.
 spec fn Crystal.resolves(self, hkl: Reflection, spacing: F64) -> Bool {
-  @metric.reciprocal().length(hkl) <= (1.0 + 1e-9) / spacing
+  length = @metric.reciprocal().length(hkl)
+  length <= (1.0 + 1e-9) / spacing
+    and (length <= (1.0 + 5e-10) / spacing
+      or Resolution(spacing, @metric).reaches_all(hkl, @group.operations))
 }
 
 // Whether each edge is long enough to cross its index's number of planes that are this far apart.
