@@ -510,9 +510,10 @@ fn Crystal.search_to(self, min_spacing: F64) -> (IndexLimits, Resolution) fails 
 // Whether the reflection's planes are at least this far apart, to one part in a billion. In the
 // outer half of that margin, its equivalents' have to be too.
 spec fn Crystal.resolves(self, hkl: Reflection, spacing: F64) -> Bool {
-  length = @metric.reciprocal().length(hkl)
-  length <= (1.0 + 1e-9) / spacing
-    and (length <= (1.0 + 5e-10) / spacing
+  square = @metric.reciprocal().square(matrix.floats(hkl))
+  (outer, inner) = ((1.0 + 1e-9) / spacing, (1.0 + 5e-10) / spacing)
+  square <= outer * outer
+    and (square <= inner * inner
       or Resolution(spacing, @metric).reaches_all(hkl, @group.operations))
 }
 

@@ -34,7 +34,7 @@ pub type Metric {
 }
 
 // The rows of `edges` are short edges in terms of the cell's, and `inverse` goes the other way.
-type Frame { edges: Matrix, inverse: Matrix }
+type Frame { edges: [Triple; 3], inverse: [Triple; 3] }
 
 pub fn Metric.of(cell: Cell) -> Metric fails Refusal {
   claim if fails refusal { refusal is :bad_edge(_, _) | :bad_angle(_, _) | :no_volume }
@@ -64,7 +64,12 @@ pub fn Metric.of(cell: Cell) -> Metric fails Refusal {
   // Rough lengths are enough to find short edges. `Crystal.new` refuses a cell that has none.
   edges = basis.shortened(matrix.identity, metric) catch _ { return metric }
   inverse = matrix.divided(matrix.adjugate(edges), matrix.determinant(edges))
-  Metric { products: precise_products(cell, edges), frame: Frame { edges, inverse } }
+  frame = Frame {
+    edges: matrix.map(edges, matrix.floats),
+    inverse: matrix.map(inverse, matrix.floats),
+  }
+
+  Metric { products: precise_products(cell, edges), frame }
 }
 
 // Returns the dot products of the rows of `edges`. In the flattest cell, their terms cancel to 13
@@ -112,9 +117,15 @@ pub fn Metric.dot(self, u: Vector, v: Vector) -> F64 {
   @dot_in_frame(@in_frame(matrix.floats(u)), @in_frame(matrix.floats(v)))
 }
 
-pub fn Metric.length(self, v: Vector) -> F64 {
-  carried = @in_frame(matrix.floats(v))
-  @dot_in_frame(carried, carried).sqrt()
+pub fn Metric.length(self, v: Vector) -> F64 { @square(matrix.floats(v)).sqrt() }
+
+// Returns a vector's length squared. A search calls this for each reflection, so it takes half the
+// steps that `dot` would.
+pub fn Metric.square(self, v: Triple) -> F64 {
+  [x, y, z] = @in_frame(v)
+  [[aa, ab, ac], [_, bb, bc], [_, _, cc]] = @products
+  (with_y, with_z) = (x.mul_add(2.0 * ab, y * bb), x.mul_add(2.0 * ac, y.mul_add(2.0 * bc, z * cc)))
+  z.mul_add(with_z, y.mul_add(with_y, x * x * aa))
 }
 
 fn Metric.in_frame(self, v: Triple) -> Triple {
@@ -138,11 +149,11 @@ pub fn Metric.angle(self, u: Vector, v: Vector) -> F64 {
 
 // Returns the mean of this metric's images, which a group of rotations leaves exactly as it is.
 pub fn Metric.averaged_over(self, rotations: [Matrix]) -> Metric {
-  edges = @frame?.edges else matrix.identity
+  edges = @frame?.edges else matrix.map(matrix.identity, matrix.floats)
   var products = [[0.0; 3]; 3]
   for rotation in rotations {
-    images =
-      matrix.map(edges, edge => @in_frame(matrix.floats(matrix.times_column(rotation, edge))))
+    turned = matrix.map(matrix.transposed(rotation), matrix.floats)
+    images = matrix.map(edges, edge => @in_frame(matrix.triple_times(edge, turned)))
     for i in 0..3 {
       for j in 0..3 {
         products[i][j] += @dot_in_frame(images[i], images[j]) / F64(rotations.size)

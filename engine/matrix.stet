@@ -51,18 +51,19 @@ pub type Triple = [F64; 3]
 
 pub fn floats(v: Vector) -> Triple { [F64(v[0]), F64(v[1]), F64(v[2])] }
 
-pub fn triple_times(v: Triple, m: Matrix) -> Triple {
-  map(
-    transposed(m),
-    column => v[0] * F64(column[0]) + v[1] * F64(column[1]) + v[2] * F64(column[2]),
-  )
+pub fn triple_times(v: Triple, m: [Triple; 3]) -> Triple {
+  [
+    v[2].mul_add(m[2][0], v[1].mul_add(m[1][0], v[0] * m[0][0])),
+    v[2].mul_add(m[2][1], v[1].mul_add(m[1][1], v[0] * m[0][1])),
+    v[2].mul_add(m[2][2], v[1].mul_add(m[1][2], v[0] * m[0][2])),
+  ]
 }
 
 pub fn product(a: Matrix, b: Matrix) -> Matrix {
   [row_times(a[0], b), row_times(a[1], b), row_times(a[2], b)]
 }
 
-pub fn transposed(m: Matrix) -> Matrix {
+pub fn transposed<T: Plain>(m: [[T; 3]; 3]) -> [[T; 3]; 3] {
   [[m[0][0], m[1][0], m[2][0]], [m[0][1], m[1][1], m[2][1]], [m[0][2], m[1][2], m[2][2]]]
 }
 
