@@ -166,3 +166,17 @@ test "a refusal names the atom at fault, and not one before or after it" {
   expect Crystal.new(cell, screw, [good, on_axis, good], Options {}) fails :no_common_site(1, "bad")
   expect Crystal.new(cell, screw, [good, nowhere, good], Options {}) fails :bad_position(1, "bad")
 }
+
+test "copies that are exactly the merge distance apart are one atom, wherever it's typed" {
+  generators = each("-x,y,z; z,x,y", "-x,y,z; z,x,y; y,x,z", "-x,y,z")
+  (x, mirror) = each((0.03, 0.0), (0.97, 0.0), (0.53, 0.5))
+  orbit = orbit_of(cell_of(5.0, 5.0, 5.0), generators, [x, 0.2, 0.35])
+  expect orbit.sites.size == samples.closed(generators).operations.size / 2
+  expect orbit.sites[0].position == [mirror, 0.2, 0.35]
+  expect orbit.moved.is_near(0.15, 1e-12)
+}
+
+test "copies that are just over the merge distance apart stay apart" {
+  orbit = orbit_of(cell_of(5.0, 5.0, 5.0), "-x,y,z; z,x,y", [0.030001, 0.2, 0.35])
+  expect (orbit.sites.size, orbit.moved) == (24, 0.0)
+}
