@@ -1,5 +1,6 @@
 import /crystal { Atom, Crystal, Orbit }
 import /engine/cell { Cell }
+import /engine/matrix
 import /engine/options { Options }
 import /engine/samples { Sample, cell_of, texts }
 
@@ -179,4 +180,49 @@ test "copies that are exactly the merge distance apart are one atom, wherever it
 test "copies that are just over the merge distance apart stay apart" {
   orbit = orbit_of(cell_of(5.0, 5.0, 5.0), "-x,y,z; z,x,y", [0.030001, 0.2, 0.35])
   expect (orbit.sites.size, orbit.moved) == (24, 0.0)
+}
+
+// Each has the mirror y,x,z, and no other near the atoms below.
+table Mirrored | gamma: F64 | generators: Str {
+  plain        | 90.0       | "y,x,z"
+  trigonal     | 90.0       | "y,x,z; z,x,y"
+  tetragonal   | 90.0       | "y,x,z; -y,x,z; x,y,-z"
+  tetrahedral  | 90.0       | "y,x,z; z,x,y; -x,-y,z"
+  cubic        | 90.0       | "-y,x,z; z,x,y; -x,-y,-z"
+  threefold    | 120.0      | "y,x,z; -y,x-y,z"
+  hexagonal    | 120.0      | "y,x,z; x-y,x,z; x,y,-z"
+}
+
+test "copies merge up to the distance and no further, in any group and from any of their places" (
+  group: Mirrored,
+  size: u8,
+  reach: u8,
+) {
+  (edge, merge_distance) = (8.0 + F64(size) / 10.0, F64(1 + reach % 6) * 0.05)
+  (cell, options) = (cell_of(edge, edge, edge, gamma: group.gamma), Options { merge_distance })
+  operations = samples.closed(group.generators).operations
+
+  // The mirror moves the atom along a-b. Most of these coordinates need more than six places.
+  (share, copies) = each((1.0, 2), (1.0 + 1.1e-9, 1))
+  across = share * merge_distance / (2.0 * edge * (group.gamma / 2.0).to_radians().sin())
+
+  // The second height is nearly on x,y,-z too, which is a mirror of the groups that have a center.
+  z = each(0.37, 0.001 / 17.0)
+  is_on_floor = z < 0.1 and group is :tetragonal | :cubic | :hexagonal
+  position = [0.19 + across, 0.19, z]
+  for op in operations {
+    typed = matrix.map(op.rotation, row => [0, 1, 2].sum(i => F64(row[i]) * position[i]))
+    expect orbit_of(cell, group.generators, typed, options).sites.size
+      == operations.size / copies / if is_on_floor { 2 } else { 1 }
+  }
+}
+
+test "a lattice that repeats in exactly three merge distances is accepted, in any group" (
+  group: Mirrored,
+  reach: u8,
+) {
+  hundredths = F64(reach) + 1.0
+  (edge, options) = (3.0 * hundredths / 100.0, Options { merge_distance: hundredths / 100.0 })
+  cell = cell_of(edge, edge, edge, gamma: group.gamma)
+  expect orbit_of(cell, group.generators, [0.0, 0.0, 0.0], options) succeeds
 }
