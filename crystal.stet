@@ -135,9 +135,7 @@ export fn Crystal.new(cell: Cell, generators: [Text], atoms: [Atom], options: Op
   metric = given_metric.averaged_over(symmetry.rotations())
   reduction = niggli.reduce(symmetry.lattice_points(), metric)
   repeat = metric.cell_with(reduction.edges, reduction.denominator).a
-  if repeat < sites.min_repeat_per_merge_distance * options.merge_distance {
-    fail Refusal.lattice_too_fine(repeat)
-  }
+  if sites.is_too_fine(repeat, options.merge_distance) { fail Refusal.lattice_too_fine(repeat) }
 
   ruler = Ruler.new(metric, short_edges)
   settled = settle_all(atoms, symmetry, ruler, options.merge_distance)
@@ -168,10 +166,10 @@ fn settle_all(
 
   var settled = List<SettledAtom>()
   for at, atom in atoms {
-    typed = sites.point_at(atom.position) else fail Refusal.bad_position(at, atom.label)
+    typed = sites.spot_at(atom.position) else fail Refusal.bad_position(at, atom.label)
     point = sites.settle(typed, symmetry, ruler, merge_distance)
       else fail Refusal.no_common_site(at, atom.label)
-    moved = ruler.shortest_distance(typed, point)
+    moved = ruler.shortest_distance(typed.point, point)
     settled.push(SettledAtom { label: atom.label, point, moved })
   }
 
@@ -187,7 +185,7 @@ spec fn are_settled(
 ) -> Bool {
   settled.size == atoms.size and every at, atom in atoms {
     settled[at].label == atom.label
-      and sites.point_at(atom.position) is some(typed)
+      and sites.spot_at(atom.position) is some(typed)
       and sites.is_settled(typed, settled[at].point, operations, ruler, merge_distance)
   }
 }

@@ -7,19 +7,44 @@
 import ./basis { Basis }
 import ./cell { Metric }
 import ./group { Group }
-import ./matrix { Matrix, Vector }
+import ./matrix { Matrix, Triple, Vector }
 import ./operation { Operation, Point, input_step, steps_per_edge }
 import ./refusal { Refusal }
 
-// Returns the point that's nearest to these fractional coordinates, or none if one isn't finite.
-pub fn point_at(position: [F64; 3]) -> Point? {
-  var steps = [0, 0, 0]
+// Where an atom is, as the nearest point and the steps that are left over. Those never show in its
+// sites, but they can decide whether a copy is within `merge_distance`.
+pub data Spot { point: Point, rest: Triple }
+
+// Returns the spot at these fractional coordinates, or none if one isn't finite.
+pub fn spot_at(position: [F64; 3]) -> Spot? {
+  scale = F64(steps_per_edge / input_step)
+  var steps = [0, 0, 0], rest = [0.0; 3]
   for axis, coordinate in position {
-    count = coordinate.floor_mod(1.0) * F64(steps_per_edge / input_step)
+    count = coordinate.floor_mod(1.0) * scale
     steps[axis] = input_step * try count.round().to_int()
+
+    // A float that's as near to a point as it can be, such as 0.97, means that point.
+    left = count - count.round()
+    if left.abs() > F64.epsilon() * max(count, coordinate.abs() * scale) {
+      rest[axis] = F64(input_step) * left
+    }
   }
 
-  operation.wrapped(steps)
+  Spot { point: operation.wrapped(steps), rest }
+}
+
+// Returns the spot once it's moved to this point's mirrors and axes, which keeps just the part of
+// its rest that lies along them.
+fn Spot.moved_to(self, point: Point, operations: [Operation]) -> Spot {
+  if @rest == [0.0; 3] { return Spot { point, rest: @rest } }
+
+  fixing = operations.filter(op => op.apply(point) == point)
+  total = matrix.map([0, 1, 2], axis => fixing.sum(op => @turned_rest(op)[axis]))
+  Spot { point, rest: matrix.map(total, steps => steps / F64(fixing.size)) }
+}
+
+fn Spot.turned_rest(self, op: Operation) -> Triple {
+  matrix.triple_times(@rest, matrix.map(matrix.transposed(op.rotation), matrix.floats))
 }
 
 pub fn position_of(point: Point) -> [F64; 3] {
@@ -78,7 +103,14 @@ pub fn Ruler.new(metric: Metric, edges: Matrix) -> Ruler fails Refusal {
 // Along a cell's shortest edges, rounding each coordinate finds the shortest way between two
 // points, as long as that's less than the shortest edge divided by this (or in fact by the root of
 // 8).
-pub const min_repeat_per_merge_distance = 3.0
+const min_repeat_per_merge_distance = 3.0
+
+pub fn is_too_fine(repeat: F64, merge_distance: F64) -> Bool {
+  eased(repeat) < min_repeat_per_merge_distance * merge_distance
+}
+
+// Round numbers easily land exactly on a limit, and rounding mustn't then decide their side of it.
+fn eased(distance: F64) -> F64 { distance * (1.0 + 5e-10) }
 
 // Returns the short way from one point to another, in steps along the shortest edges.
 fn Ruler.offset(self, from: Point, to: Point) -> Vector {
@@ -90,12 +122,20 @@ fn Ruler.offset(self, from: Point, to: Point) -> Vector {
 
 fn Ruler.length(self, offset: Vector) -> F64 { @metric.length(offset) / F64(steps_per_edge) }
 
-// Returns the distance between two points that are near one another, in ångströms. For others it
+// Returns the distance from a spot to its copy, in ångströms. If they aren't near one another, it
 // may be too large.
-pub fn Ruler.distance(self, from: Point, to: Point) -> F64 { @length(@offset(from, to)) }
+fn Ruler.gap(self, spot: Spot, op: Operation) -> F64 {
+  offset = @offset(spot.point, op.apply(spot.point))
+  turned = spot.turned_rest(op)
+  rest = matrix.triple_times(
+    matrix.map([0, 1, 2], i => turned[i] - spot.rest[i]),
+    matrix.map(@short_edges.inverse, matrix.floats),
+  )
+  @metric.square(matrix.map([0, 1, 2], i => F64(offset[i]) + rest[i])).sqrt() / F64(steps_per_edge)
+}
 
-// Returns the distance between any two points, and takes longer. The shortest way is never more
-// than one of each short edge from the rounded one.
+// Returns the distance between any two points. The shortest way is never more than one of each
+// short edge from the rounded one.
 pub fn Ruler.shortest_distance(self, from: Point, to: Point) -> F64 {
   rounded = @offset(from, to)
   var least = F64.infinity()
@@ -109,61 +149,63 @@ pub fn Ruler.shortest_distance(self, from: Point, to: Point) -> F64 {
 
 // Returns the place for an atom, where each of its images is either the atom itself or further away
 // than `merge_distance`. That's none if the operations which nearly fix it have no point in common.
-pub fn settle(typed: Point, symmetry: Group, ruler: Ruler, merge_distance: F64) -> Point? {
+pub fn settle(typed: Spot, symmetry: Group, ruler: Ruler, merge_distance: F64) -> Point? {
   claim if result is some(place) {
     is_settled(typed, place, symmetry.operations, ruler, merge_distance)
   }
 
-  claim if is_clear(typed, symmetry.operations, ruler, merge_distance) { result == typed }
+  claim if is_clear(typed, symmetry.operations, ruler, merge_distance) { result == typed.point }
 
-  var point = typed
+  var spot = typed
 
   // Moving onto a mirror can bring an axis within reach. Each pass at least doubles the number of
   // operations that fix the point.
   loop {
-    invariant point == typed or has_merged(typed, point, symmetry.operations, ruler, merge_distance)
-    invariant point == typed or not is_clear(typed, symmetry.operations, ruler, merge_distance)
+    invariant identical(spot, typed)
+      or (has_merged(typed, spot.point, symmetry.operations, ruler, merge_distance)
+        and identical(spot, typed.moved_to(spot.point, symmetry.operations))
+        and not is_clear(typed, symmetry.operations, ruler, merge_distance))
 
-    near = symmetry.operations.filter(op => {
-      image = op.apply(point)
-      image == point or ruler.distance(point, image) <= merge_distance
-    })
+    near = symmetry.operations.filter(
+      op => op.apply(spot.point) == spot.point or ruler.gap(spot, op) <= eased(merge_distance)
+    )
 
     prove every op in symmetry.operations {
-      if ruler.distance(typed, op.apply(typed)) <= merge_distance { near.has(op) }
+      if ruler.gap(typed, op) <= eased(merge_distance) { near.has(op) }
     }
 
-    if near.all(op => op.apply(point) == point) { return point }
+    if near.all(op => op.apply(spot.point) == spot.point) { return spot.point }
 
-    point = try center_of_images(typed, point, near, ruler)
+    point = try center_of_images(typed.point, spot.point, near, ruler)
     if near.any(op => op.apply(point) != point) { panic("a center is fixed by its operations") }
     prove every op in near { op.apply(point) == point }
+    spot = typed.moved_to(point, symmetry.operations)
   }
 }
 
-// Whether each image of the point is either the point itself or further than `merge_distance`.
-spec fn is_clear(point: Point, operations: [Operation], ruler: Ruler, merge_distance: F64) -> Bool {
+// Whether each copy of the spot is either at the same point or further than `merge_distance`.
+spec fn is_clear(spot: Spot, operations: [Operation], ruler: Ruler, merge_distance: F64) -> Bool {
   every op in operations {
-    op.apply(point) == point or not ruler.distance(point, op.apply(point)) <= merge_distance
+    op.apply(spot.point) == spot.point or not ruler.gap(spot, op) <= eased(merge_distance)
   }
 }
 
-// Whether the place is exactly on each mirror, axis or center that the typed point was nearly on.
+// Whether the place is exactly on each mirror, axis or center that the typed spot was nearly on.
 spec fn has_merged(
-  typed: Point,
+  typed: Spot,
   place: Point,
   operations: [Operation],
   ruler: Ruler,
   merge_distance: F64,
 ) -> Bool {
   every op in operations {
-    if ruler.distance(typed, op.apply(typed)) <= merge_distance { op.apply(place) == place }
+    if ruler.gap(typed, op) <= eased(merge_distance) { op.apply(place) == place }
   }
 }
 
 // Whether an atom's near copies have become one, and it was moved only if it had some.
 pub spec fn is_settled(
-  typed: Point,
+  typed: Spot,
   place: Point,
   operations: [Operation],
   ruler: Ruler,
@@ -172,8 +214,11 @@ pub spec fn is_settled(
   opaque
 
   has_merged(typed, place, operations, ruler, merge_distance)
-    and is_clear(place, operations, ruler, merge_distance)
-    and (place == typed or not is_clear(typed, operations, ruler, merge_distance))
+    and if is_clear(typed, operations, ruler, merge_distance) {
+      place == typed.point
+    } else {
+      is_clear(typed.moved_to(place, operations), operations, ruler, merge_distance)
+    }
 }
 
 // The most operations that can fix one point.

@@ -12,6 +12,9 @@ test "the ruler is right about any distance that could merge" (slants: Slants, w
   scale =
     (furthest / own.length(direction) * F64(steps_per_edge)).to_int() else panic("it's finite")
   far = operation.wrapped(matrix.row_times(matrix.scaled(direction, scale), matrix.adjugate(edges)))
-  expect ruler.distance([0, 0, 0], far).is_near(furthest, 1e-6)
-  expect ruler.distance(far, [0, 0, 0]).is_near(furthest, 1e-6)
+  for shift in [far, operation.wrapped(matrix.scaled(far, -1))] {
+    step = Operation { rotation: matrix.identity, shift }
+    expect ruler.gap(Spot { point: [0, 0, 0], rest: [0.0; 3] }, step).is_near(furthest, 1e-6)
+    expect ruler.gap(Spot { point: far, rest: [0.0; 3] }, step).is_near(furthest, 1e-6)
+  }
 }
