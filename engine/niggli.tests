@@ -103,3 +103,15 @@ test "edges count as equal just when their squares are within a hundred-thousand
   expect reduced(cell_of(1.000009.sqrt(), 1.0, 3.0)).b == 1.0
   expect reduced(cell_of(1.000011.sqrt(), 1.0, 3.0)).a == 1.0
 }
+
+test "a cell that's very nearly hexagonal reduces to the acute cell" {
+  found = reduced(cell_of(10.5004, 10.5005, 10.5004, 90.0, 89.999, 120.0))
+  expect found.alpha.is_near(89.999, 5e-5)
+  expect max(found.beta, found.gamma).is_near(89.999, 5e-5)
+  expect min(found.beta, found.gamma).is_near(60.0005, 5e-5)
+}
+
+test "an acute cell that's very near a more symmetric one isn't made obtuse" {
+  cell = cell_of(9.6097, 9.6098, 11.0964, 73.222, 64.341, 70.529)
+  expect reduce([[0, 0, 0]], Metric.of(cell)).edges == matrix.identity
+}
