@@ -1,3 +1,5 @@
+import arrays
+import random
 import ./cell { Cell }
 import ./samples { Sample, Slants, cell_of, closed, has_shape, slanted_edges }
 
@@ -114,4 +116,76 @@ test "a cell that's very nearly hexagonal reduces to the acute cell" {
 test "an acute cell that's very near a more symmetric one isn't made obtuse" {
   cell = cell_of(9.6097, 9.6098, 11.0964, 73.222, 64.341, 70.529)
   expect reduce([[0, 0, 0]], Metric.of(cell)).edges == matrix.identity
+}
+
+// Whether none of Křivý and Gruber's eight steps would change the cell, if dot products count as
+// equal within this share of a². Their xi, eta and zeta are twice a dot product.
+fn needs_no_step(cell: Cell, share: F64) -> Bool {
+  (a, b, c) = (cell.a * cell.a, cell.b * cell.b, cell.c * cell.c)
+  xi = 2.0 * cell.b * cell.c * cell.alpha.to_radians().cos()
+  eta = 2.0 * cell.a * cell.c * cell.beta.to_radians().cos()
+  zeta = 2.0 * cell.a * cell.b * cell.gamma.to_radians().cos()
+  (once, twice, excess) = (share * a, 2.0 * share * a, a + b + xi + eta + zeta)
+  steps = [
+    a > b + once or (a.is_near(b, once) and xi.abs() > eta.abs() + twice),
+    b > c + once or (b.is_near(c, once) and eta.abs() > zeta.abs() + twice),
+    [xi, eta, zeta].count(product => product > twice) is 1 | 2,
+    xi.abs() > b + twice or eta.abs() > a + twice or zeta.abs() > a + twice,
+    (xi.is_near(b, twice) and 2.0 * eta < zeta - twice)
+      or (xi.is_near(-b, twice) and zeta < -twice),
+    (eta.is_near(a, twice) and 2.0 * xi < zeta - twice)
+      or (eta.is_near(-a, twice) and zeta < -twice),
+    (zeta.is_near(a, twice) and 2.0 * xi < eta - twice)
+      or (zeta.is_near(-a, twice) and eta < -twice),
+    excess < -twice or (excess <= twice and 2.0 * (a + eta) + zeta > twice),
+  ]
+  not steps.has(true)
+}
+
+fn is_reduced(cell: Cell) -> Bool { needs_no_step(cell, 1e-5) or needs_no_step(cell, 1e-12) }
+
+// Returns the small Niggli cells, with about half their dot products moved by up to three times the
+// tolerance. So some ties stay exact, some are within the tolerance, and some are just outside it.
+fn nearly_tied_cells(seed: u32) -> List<Cell> {
+  var rng = random.new(seed)
+  small_niggli_forms(4).map(form => {
+    moved = [0, 1, 2, 3, 4, 5].map(at => {
+      product = F64(form[at]) / if at < 3 { 1.0 } else { 2.0 }
+      product + F64(rng.below(2) * form[0]) * 6e-5 * (rng.float() - 0.5)
+    })
+
+    [a, b, c] = matrix.map([0, 1, 2], at => moved[at].sqrt())
+    cosines = [moved[3] / (b * c), moved[4] / (a * c), moved[5] / (a * b)]
+    [alpha, beta, gamma] = matrix.map(cosines, cosine => cosine.acos().to_degrees())
+    Cell { a, b, c, alpha, beta, gamma }
+  })
+}
+
+test "the reduced cell is Niggli's, however near the lattice is to a tie" (seed: u32) {
+  set_time_limit(120s)
+  for cell in nearly_tied_cells(seed) {
+    expect is_reduced(reduced(cell))
+    expect is_reduced(reduced(Metric.of(cell).cell_with([[0, 1, 1], [0, 0, 1], [1, -1, 0]], 1)))
+  }
+}
+
+test "so is a needle's or a plate's, though rounding hides which long edge is shortest" (
+  seed: u32,
+) {
+  var rng = random.new(seed)
+  length = 10.0.pow(2.0 + 7.0 * rng.float())
+
+  // Each long edge's shadow on a ends near the middle of a step.
+  [b_lean, c_lean] = arrays.map(
+    [0; 2],
+    _ => F64(rng.between(-9, 9)) + 0.5 + (rng.float() - 0.5) * 10.0.pow(-5.0 * rng.float()),
+  )
+
+  [beta, gamma] = arrays.map([c_lean, b_lean], lean => (lean / length).acos().to_degrees())
+  cell = each(
+    cell_of(0.001, 0.0013, 0.001 * length, 180.0 - gamma, beta, 80.0),
+    cell_of(0.001, 0.0007 * length, 0.001 * length, 80.0, beta, gamma),
+  )
+
+  expect is_reduced(reduced(cell))
 }
