@@ -192,11 +192,14 @@ pub fn shortened(start: Matrix, metric: Metric) -> Matrix fails Refusal {
 // Subtracts the multiple of `step` that leaves the least of `edge`. Returns none if that gains no
 // more than rounding noise, so that edges of equal length are left as they were given.
 fn shorter(edge: Vector, step: Vector, metric: Metric) -> Vector? fails Refusal {
-  projection = metric.dot(edge, step) / metric.dot(step, step)
-  times =
-    projection.round().to_int(-matrix.max_entry, matrix.max_entry) else fail Refusal.too_skewed
-  rest = matrix.add(edge, matrix.scaled(step, -times))
+  rest = stepped_back(edge, step, (metric.dot(edge, step) / metric.dot(step, step)).round())
   if not metric.dot(rest, rest) < metric.dot(edge, edge) * (1.0 - 1e-14) { return none }
   if not matrix.is_small_vector(rest) { fail Refusal.too_skewed }
   rest
+}
+
+// Subtracts a whole number of steps from an edge.
+pub fn stepped_back(edge: Vector, step: Vector, count: F64) -> Vector fails Refusal {
+  times = count.to_int(-matrix.max_entry, matrix.max_entry) else fail Refusal.too_skewed
+  matrix.add(edge, matrix.scaled(step, -times))
 }
