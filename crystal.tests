@@ -138,3 +138,17 @@ test "reducing twice changes nothing" {
   again = Crystal.new(once.cell(), once.operations().map(op => "{op}"), [], Options {})
   expect again.reduced_cell().given_edges == matrix.identity
 }
+
+test "a cell that's already reduced keeps its edges, coordinates and operations" {
+  cell = each(
+    cell_of(5.812, 11.622, 11.622, 82.82, 75.52, 75.52),
+    cell_of(9.6097, 9.6098, 11.0964, 73.222, 64.341, 70.529),
+  )
+
+  atoms = [Atom { label: "C", position: [0.1, 0.2, 0.3] }]
+  crystal = Crystal.new(cell, texts(each("", "-x+1/2,-y,-z+1/4")), atoms, Options {})
+  expect crystal.reduced_cell().given_edges == matrix.identity
+  expect has_shape(crystal.reduced_cell().cell, cell, 1e-12)
+  expect crystal.reduced().fill()[0].sites[0].position == [0.1, 0.2, 0.3]
+  expect crystal.reduced().operations() == crystal.operations()
+}
