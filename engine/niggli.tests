@@ -189,3 +189,13 @@ test "so is a needle's or a plate's, though rounding hides which long edge is sh
 
   expect is_reduced(reduced(cell))
 }
+
+test "a cell that's Niggli's to the tolerance is kept, and so is any reduced cell" (seed: u32) {
+  set_time_limit(120s)
+  cells = nearly_tied_cells(seed)
+  already = cells.filter(cell => needs_no_step(cell, 1e-5))
+  expect already.size > cells.size / 4
+  for cell in already + cells.map(cell => reduced(cell)) {
+    expect reduce([[0, 0, 0]], Metric.of(cell)).edges == matrix.identity
+  }
+}
