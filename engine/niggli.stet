@@ -31,25 +31,35 @@ pub fn reduce(lattice_points: [Point], metric: Metric) -> Basis fails Refusal {
   claim if succeeds { result.is_same_lattice(lattice_points) }
   claim if fails refusal { refusal is :too_skewed }
 
+  reduction = Basis.new(reduced_edges(lattice_points, metric), lattice_points.size)
+
+  // The search isn't proved to keep the lattice, so its answer is checked.
+  if not reduction.spans(lattice_points) { panic("the reduced edges span another lattice") }
+  reduction
+}
+
+fn reduced_edges(lattice_points: [Point], metric: Metric) -> Matrix fails Refusal {
+  claim if succeeds { matrix.volume_of(result) >= 0 }
+  claim if fails refusal { refusal is :too_skewed }
+
   shortest = basis.shortened(primitive_edges(lattice_points), metric)
   least_square = metric.dot(shortest[0], shortest[0])
   (slack, noise) = (tolerance * least_square, rounding * least_square)
+
+  // Near a tie, the cells that meet the conditions to the tolerance can have several shapes, or
+  // there can be none.
+  given = matrix.diagonal(lattice_points.size)
+  if lattice_points.size == 1 and meets_conditions(given, metric, slack) { return given }
+
   var choices = favorites(shortest, metric, slack)
   choices.retain(
     edges => meets_conditions(edges, metric, slack) or meets_conditions(edges, metric, noise)
   )
 
-  // Near a tie, it may be that no cell at all meets the conditions to the tolerance.
   if choices.is_empty() { choices = exact_choices(shortest, metric, noise) }
 
-  // Those that remain have one shape. This leaves a cell that's already reduced as it is.
-  given = matrix.diagonal(lattice_points.size)
-  best = choices.min_by(edges => difference(edges, given)) else panic("there's always a choice")
-  reduction = Basis.new(best, lattice_points.size)
-
-  // The search isn't proved to keep the lattice, so its answer is checked.
-  if not reduction.spans(lattice_points) { panic("the reduced edges span another lattice") }
-  reduction
+  // Those that remain have one shape.
+  choices.min_by(edges => difference(edges, given)) else panic("there's always a choice")
 }
 
 // Whether the edges meet Niggli's main and special conditions, if dot products count as equal when
