@@ -176,3 +176,17 @@ fn nearly_the_largest_merged_searches_that_the_defaults_allow() {
         assert_eq!(merged.len(), cubic_sets(292) - allowed);
     }
 }
+
+#[test]
+fn a_supercell_is_made_again_from_its_saved_operations() {
+    let crystal = cube(28.2, "x,y+1/10,z+1/10", 0);
+    let (cell, operations) = (crystal.cell().unwrap(), crystal.operations().unwrap());
+    assert_eq!(operations.len(), 24_000);
+
+    let saved: Vec<String> = operations.iter().map(|op| op.to_string()).collect();
+    let start = Instant::now();
+    let again =
+        timed("24,000 generators", || Crystal::new(&cell, &saved, &[], &Options::default()));
+    assert!(start.elapsed() < Duration::from_secs(2));
+    assert_eq!(again.unwrap().operations().unwrap(), operations);
+}
