@@ -1,3 +1,4 @@
+import random
 import ./notation
 import ./samples { Sample, closed, parsed }
 
@@ -44,4 +45,52 @@ test "shifts that would take 10^18 operations to close are refused" {
 
 test "coefficients that outgrow the limit are refused, and don't overflow" {
   expect closed("-x+100000y,y,z; x,100000x-y,z") fails :too_skewed
+}
+
+// Returns a supercell's operations in any order, with any number of them dropped or repeated.
+fn saved_list(generators: Str, seed: u32) -> List<Operation> {
+  var rng = random.new(seed), saved = copy closed(generators).operations
+  if rng.below(4) > 0 { rng.shuffle(edit saved) }
+  for _ in 0..rng.below(3) {
+    saved.insert(rng.below(saved.size), saved[rng.below(saved.size)])
+  }
+
+  dropped = [0, 1, rng.below(saved.size / 2)][rng.below(3)]
+  for _ in 0..dropped { _ = saved.remove(rng.below(saved.size)) }
+  saved
+}
+
+// Returns the identity, and then each listed operation followed by each generator.
+fn plainly_closed(generators: [Operation]) -> List<Operation> {
+  var found = Set.of([operation.identity]), done = 0
+  while done < found.size {
+    first = found.keys()[done]
+    for generator in generators { found.add(generator.after(first) else panic("it's small")) }
+    done += 1
+  }
+
+  found.keys()
+}
+
+test "a long list of generators gives its products in the same order as a short one" (seed: u32) {
+  set_time_limit(120s)
+  saved = saved_list("-y,x,z+1/4; -x,-y,-z; x+1/2,y,z", seed)
+
+  // The last of these make the group larger.
+  generators = saved + parsed(["", "", "y,x,z", "x,y,z+1/3"][seed % 4])
+  expect close(generators, 512).operations == plainly_closed(generators)
+}
+
+test "most or all of a large group's operations are closed without trying every pair" {
+  // Each run takes under a second, where trying every pair would take minutes.
+  set_time_limit(30s)
+  saved = saved_list("-y,x,z; z,x,y; -x,-y,-z; x+1/8,y,z", u32(each(0..8)))
+  expect close(saved, 512).operations.size == 48 * 512
+}
+
+test "a long list is refused for the first product that's at fault" {
+  saved = closed("-y,x,z; x+1/4,y,z").operations
+  [square, hexagonal, product] = parsed("-y,x,z; -y,x-y,z; -x,-x-y,z") else panic("there are three")
+  expect close(saved + [hexagonal], 512) fails :endless_product(square, hexagonal, product)
+  expect close(saved, 15) fails :too_many_lattice_points(15)
 }
