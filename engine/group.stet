@@ -82,6 +82,9 @@ pub spec fn is_fair(refusal: Refusal, generators: [Operation], max_lattice_point
   }
 }
 
+// Up to this many generators, it's about as quick to try them all as to pick out those that count.
+const few_generators = 48
+
 // Returns every product of the generators. This always ends, because an infinite group of integer
 // matrices has an element of infinite order, and the search stops at the first one.
 pub fn close(generators: [Operation], max_lattice_points: Int) -> Group fails Refusal {
@@ -101,6 +104,13 @@ pub fn close(generators: [Operation], max_lattice_points: Int) -> Group fails Re
 
   for generator in generators {
     if not order.has_finite_order(generator.rotation) { fail Refusal.endless_generator(generator) }
+  }
+
+  whole = if generators.size > few_generators {
+    // allow(may-not-terminate): it calls back with under 20 generators, which is too few to get here
+    close_by_few(generators, max_lattice_points)
+  } else {
+    none
   }
 
   var operations: List<Operation> = [operation.identity], seen = Set.of(operations)
@@ -137,6 +147,14 @@ pub fn close(generators: [Operation], max_lattice_points: Int) -> Group fails Re
     }
 
     done += 1
+
+    // Once the whole group is listed, the products that are left can only repeat it.
+    if whole is some(known)
+        and known.operations.size == seen.size
+        and Set.of(known.operations) == seen {
+      proof whole_is_expanded(operations, generators, known)
+      done = operations.size
+    }
   }
 
   prove every generator in generators { operations.has(generator) } by {
@@ -151,6 +169,17 @@ pub fn close(generators: [Operation], max_lattice_points: Int) -> Group fails Re
 
   proof tally_limits_translations(shift_counts, operations, max_lattice_points)
   Group { operations }
+}
+
+// Returns the same group as `close` in another order, or none if that would fail. It uses only the
+// generators that the earlier ones don't give. Each at least doubles the group, so there are few.
+fn close_by_few(generators: [Operation], max_lattice_points: Int) -> Group? {
+  var needed = List<Operation>()
+  loop {
+    found = close(needed, max_lattice_points) catch _ { return none }
+    members = Set.of(found.operations)
+    needed.push(generators.first_where(generator => not members.has(generator)) else return found)
+  }
 }
 
 fn finite_product(first: Operation, second: Operation) -> Operation fails Refusal {
@@ -243,12 +272,27 @@ proof fn tally_limits_translations(counts: Map<Matrix, Int>, operations: [Operat
 
 proof fn has_generator(operations: [Operation], generators: [Operation], generator: Operation) {
   require operations.size > 0, operations[0] == operation.identity, generators.has(generator)
-  require is_expanded(operations, operations.size, generators)
+  require is_expanded(operations, 1, generators)
 
   claim operations.has(generator)
 
   if operations.first_where(op => op.is_product(operations[0], generator)) is some(op) {
     prove op == generator
+  }
+}
+
+proof fn whole_is_expanded(operations: [Operation], generators: [Operation], whole: Group) {
+  require operations.size > 0, operations[0] == operation.identity
+  require is_expanded(operations, 1, generators)
+  require every op: Operation { operations.has(op) == whole.operations.has(op) }
+
+  claim is_expanded(operations, operations.size, generators)
+
+  prove every first in operations {
+    every generator in generators { has_product(operations, first, generator) }
+  } by {
+    has_generator(operations, generators, generator)
+    prove operations.has(whole.product(first, generator))
   }
 }
 
