@@ -122,6 +122,10 @@ pub fn merged_list(
   claim if fails refusal { is_fair(refusal, limits, operations, options, is_wanted) }
 
   rotations = symmetry.rotations()
+  prove every hkl: Reflection {
+    is_last(hkl, rotations, limits, is_wanted) == is_largest(hkl, limits, operations, is_wanted)
+  }
+
   merged = absence.list(
     limits,
     symmetry.operations,

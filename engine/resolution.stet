@@ -1,8 +1,9 @@
 // Decides which reflections are within a resolution, and gives equivalents the same answer.
 
 import hint
+import ./absence { Reflection }
 import ./cell { Metric }
-import ./matrix { Triple, Vector }
+import ./matrix { Triple }
 import ./operation { Operation }
 
 pub type Resolution {
@@ -27,12 +28,15 @@ pub fn Resolution.new(min_spacing: F64, metric: Metric) -> Resolution {
 
 // Equivalents have one spacing, but each is rounded in its own way. So in the last sliver before
 // the limit, a reflection counts only if they all do.
-pub fn Resolution.includes(self, hkl: Vector, operations: [Operation]) -> Bool {
+pub fn Resolution.includes(self, hkl: Reflection, operations: [Operation]) -> Bool {
   square = @reciprocal.square(matrix.floats(hkl))
   square <= @max_square and (square <= @sure_square or @reaches_all(hkl, operations))
 }
 
-pub fn Resolution.reaches_all(self, hkl: Vector, operations: [Operation]) -> Bool {
+pub fn Resolution.reaches_all(self, hkl: Reflection, operations: [Operation]) -> Bool {
+  claim never panics
+  claim terminates
+
   // This is seldom called, and would slow the search's inner loop if it were part of it.
   hint.no_inline()
   operations.all(op => {
