@@ -275,10 +275,6 @@ proof fn has_generator(operations: [Operation], generators: [Operation], generat
   require is_expanded(operations, 1, generators)
 
   claim operations.has(generator)
-
-  if operations.first_where(op => op.is_product(operations[0], generator)) is some(op) {
-    prove op == generator
-  }
 }
 
 proof fn whole_is_expanded(operations: [Operation], generators: [Operation], whole: Group) {

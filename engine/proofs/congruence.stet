@@ -14,6 +14,7 @@ proof fn units_cancel(hkl: Vector, whole: Congruence, shift: Point, unit: Int) {
 
   claim whole.holds(hkl) == is_in_phase(hkl, shift)
 
+  // Both the phase and a whole wave are multiples of the unit.
   factor_cancels(exact_dot(whole.coefficients, hkl), whole.divisor, unit)
 }
 
