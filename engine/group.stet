@@ -85,9 +85,28 @@ pub spec fn is_fair(refusal: Refusal, generators: [Operation], max_lattice_point
 // Up to this many generators, it's about as quick to try them all as to pick out those that count.
 const few_generators = 48
 
-// Returns every product of the generators. This always ends, because an infinite group of integer
-// matrices has an element of infinite order, and the search stops at the first one.
+// Returns every product of the generators. The claims are on `search`.
 pub fn close(generators: [Operation], max_lattice_points: Int) -> Group fails Refusal {
+  is_long = generators.size > few_generators
+  whole = if is_long { close_by_few(generators, max_lattice_points) } else { none }
+  search(generators, max_lattice_points, whole)
+}
+
+// Returns the same group as `close` in another order, or none if that would fail. It uses only the
+// generators that the earlier ones don't give. Each at least doubles the group, so there are few.
+fn close_by_few(generators: [Operation], max_lattice_points: Int) -> Group? {
+  var needed = List<Operation>()
+  loop {
+    found = search(needed, max_lattice_points, none) catch _ { return none }
+    members = Set.of(found.operations)
+    needed.push(generators.first_where(generator => not members.has(generator)) else return found)
+  }
+}
+
+// Lists each operation followed by each generator, and stops early if that comes to `whole`. This
+// always ends, because an infinite group of integer matrices has an element of infinite order, and
+// the search stops at the first one.
+fn search(generators: [Operation], max_lattice_points: Int, whole: Group?) -> Group fails Refusal {
   claim if succeeds {
     every generator in generators { result.operations.has(generator) }
   }
@@ -104,13 +123,6 @@ pub fn close(generators: [Operation], max_lattice_points: Int) -> Group fails Re
 
   for generator in generators {
     if not order.has_finite_order(generator.rotation) { fail Refusal.endless_generator(generator) }
-  }
-
-  whole = if generators.size > few_generators {
-    // allow(may-not-terminate): it calls back with under 20 generators, which is too few to get here
-    close_by_few(generators, max_lattice_points)
-  } else {
-    none
   }
 
   var operations: List<Operation> = [operation.identity], seen = Set.of(operations)
@@ -169,17 +181,6 @@ pub fn close(generators: [Operation], max_lattice_points: Int) -> Group fails Re
 
   proof tally_limits_translations(shift_counts, operations, max_lattice_points)
   Group { operations }
-}
-
-// Returns the same group as `close` in another order, or none if that would fail. It uses only the
-// generators that the earlier ones don't give. Each at least doubles the group, so there are few.
-fn close_by_few(generators: [Operation], max_lattice_points: Int) -> Group? {
-  var needed = List<Operation>()
-  loop {
-    found = close(needed, max_lattice_points) catch _ { return none }
-    members = Set.of(found.operations)
-    needed.push(generators.first_where(generator => not members.has(generator)) else return found)
-  }
 }
 
 fn finite_product(first: Operation, second: Operation) -> Operation fails Refusal {
