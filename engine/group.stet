@@ -85,8 +85,22 @@ pub spec fn is_fair(refusal: Refusal, generators: [Operation], max_lattice_point
 // Up to this many generators, it's about as quick to try them all as to pick out those that count.
 const few_generators = 48
 
-// Returns every product of the generators. The claims are on `search`.
+// Returns every product of the generators.
 pub fn close(generators: [Operation], max_lattice_points: Int) -> Group fails Refusal {
+  claim if succeeds {
+    every generator in generators { result.operations.has(generator) }
+  }
+
+  claim if succeeds { is_generated(result.operations, generators) }
+  claim if succeeds { result.translations().size <= max(max_lattice_points, 1) }
+  claim if fails refusal {
+    refusal is :endless_generator(_)
+        | :endless_product(_, _, _)
+        | :too_many_lattice_points(_)
+        | :too_skewed
+      and is_fair(refusal, generators, max_lattice_points)
+  }
+
   is_long = generators.size > few_generators
   whole = if is_long { close_by_few(generators, max_lattice_points) } else { none }
   search(generators, max_lattice_points, whole)
