@@ -1,7 +1,7 @@
 # Notes
 
 ## Open questions about the spec
-- Should a merged list by indices ever show a reflection that's outside the indices that were asked for? The ticket keeps the largest of each set of equivalents, and in none of its cases does a set reach past the request. But calcite's (1 1 1) is within 1, 1 and 1, and its largest equivalent, (2 -1 1), isn't. Since a merged list is "a list of absences like any other", it stays within the request and shows (1 1 1). So one set can go by another reflection in a larger request.
+- Is a cell "already reduced" if it meets Niggli's conditions exactly, but not to the tolerance? With 10, 10.00004, 12, 80°, 85°, 70°, the tolerance makes a and b equal, and a special condition then asks for them to be swapped. Only a cell that meets the conditions to the tolerance is promised its edges, so this one's are swapped.
 
 ## Rules that must always hold
 1. I get the whole group: my generators, every product of them, each once, and nothing else.
@@ -16,7 +16,10 @@
 10. The operation that I'm shown for a test is in my group, and forces every reflection of the class that fails that test.
 11. The same symmetry on the same axes gives the same conditions, in the same words and order, whatever its origin and generators. Only the operations that are named may differ.
 12. No two absences in a merged list are equivalent. Two reflections are equivalent if an operation of the group carries one into the other, or into its opposite.
-13. A list that I don't ask to have merged has every one of the equivalents.
+13. A list that I don't ask to have merged has every one of the equivalents. One by resolution has a set whole or not at all, even when `d` is exactly its spacing.
+14. No absence within my resolution is left off because of the axes that I chose.
+15. Copies that are no further apart than `merge_distance` are one atom, whatever other operations I gave, and at whichever equivalent place I type it.
+16. My reduced cell is Niggli's, and if I gave one that's already reduced, I get it back.
 
 ## Other rules
 - An operation may have capitals, spaces of any kind, a true minus sign or an en dash for any minus, its terms in any order, and whole coefficients such as `2x` or `2*x`.
@@ -26,15 +29,18 @@
 - Every operation of the group has to fit the cell, and not just the generators. Fit is judged on the cell's shortest edges, so a refusal may name a vector such as `a+c`.
 - Distances, spacings and the reduced cell use the cell with its small misfit averaged out. `cell()` returns it as it was given.
 - Operations such as `x+1/5, y, z`, which make the cell a supercell, are accepted up to `max_lattice_points`. So a slip such as `y+1/3` for `y+1/2` shows up as extra lattice points, and not as a refusal.
-- A lattice that repeats in less than three times `merge_distance` (0.9 Å by default) is refused, since that usually means a mistyped shift.
+- A lattice that repeats in less than three times `merge_distance` (0.9 Å by default) is refused, since that usually means a mistyped shift. One that repeats in exactly that is accepted.
 - An atom whose copies are within `merge_distance` moves to their center, again if that brings more within reach. So near a point where several mirrors meet, it can move up to 2.32 times `merge_distance` (0.7 Å by default), and `moved` says how far. An atom whose true copies are under twice that far apart can be merged by its rounding. If the operations that make those copies share no point, the atom is refused.
 - Two atoms that are given at equivalent places both appear, each with all its copies. That's how a site with mixed occupancy is written.
 - Coordinates of up to six decimal places are kept exactly, and others to about 10⁻¹⁰. Any finite coordinate is brought into the cell.
-- The reduced cell keeps the origin and the hand. Its lattice comes from the cell and the centering operations, and not from any extra repeat that the atoms happen to have. Dot products within 10⁻⁵ of the shortest edge squared count as equal, and a cell that's already reduced is left as it is.
+- The reduced cell keeps the origin and the hand. Its lattice comes from the cell and the centering operations, and not from any extra repeat that the atoms happen to have.
+- Niggli's conditions are put in terms of dot products, as in |b·c| ≤ b·b/2, and the tolerance applies to the two sides as they're written there.
+- Comparing dot products exactly still allows for rounding. That's 10⁻¹² of the shortest edge squared, or 2 × 10⁻¹⁵ of the two lengths multiplied if that's more, and it's raised tenfold for as long as no cell passes.
+- Where several cells would do as the reduced one, and the given cell isn't among them, the one that's nearest to the given edges is taken from those that rank best.
 - Absences are the general ones, which hold whatever the atoms are. A reflection that's missing only because of where the atoms sit, such as diamond's 222, isn't called absent.
 - If several operations force an absence, centering is named first, and otherwise the earliest in `operations()`.
 - The limit on a search counts reflections alone, however many operations each one is tried against.
-- Of each set of equivalents, a merged list keeps the one with the largest h, then k, then l, among those that the unmerged list has. It's explained just as `absence` explains it.
+- Of each set of equivalents, a merged list keeps the one with the largest h, then k, then l, among those that the unmerged list has. So it never shows one that's outside the request, and a set can go by another reflection in a larger request. It's explained just as `absence` explains it.
 - `max_absences` counts a merged list after merging, so it can be given where the unmerged one is refused. Its search is the same size as the unmerged one's.
 - Conditions are listed for `hkl` if the cell has more than one lattice point, for the zone of each glide plane that forces an absence that centering doesn't, and for the row of each such screw axis. Atoms and limits play no part in them.
 - A condition's tests allow exactly what the operations that leave its whole class alone allow. None follows from the others, and a row has just one.

@@ -51,7 +51,7 @@ Lengths are in ångströms, angles in degrees and positions in fractional coordi
 
 | Option | Default | Meaning |
 |-|-|-|
-| `merge_distance` | 0.3 Å | Copies of an atom that are this close are one atom. Lower it for a split site, or raise it for coarse rounding |
+| `merge_distance` | 0.3 Å | Copies of an atom that are this close or closer are one atom, and those that are further apart by over one part in a billion stay apart. Lower it for a split site, or raise it for coarse rounding |
 | `length_tolerance` | 0.001 | The share by which an operation may change a length and still fit the cell |
 | `angle_tolerance` | 0.1° | The same for an angle |
 | `max_lattice_points` | 512 | The largest supercell. It can be raised to 10,000 |
@@ -61,6 +61,18 @@ Lengths are in ångströms, angles in degrees and positions in fractional coordi
 An atom that's typed within half of `merge_distance` of its mirror, axis or center is put on it. So the default allows for rounding to two decimal places if the cell's longest diagonal is under 30 Å, as in a cube of 17 Å, and to three if it's under 300 Å. In a larger cell, type another place, or raise `merge_distance` to over a hundredth of that diagonal for two places, or a thousandth for three. A coordinate that's cut short, such as 0.66 for 2/3, can be twice as far out.
 
 Filling a cell with two million sites takes about 0.4 s, and so does searching a million reflections.
+
+You can save `operations()` and give them all back as generators, which gives the same operations in the same order. For 24,000 that takes 0.05 s, and about as long if they're shuffled or a few are missing. But if you add an operation that makes the group larger, put it first. After a list of 12,000, it takes 15 s.
+
+## Slanted axes and the edge of a resolution
+A crystal gets the same answers on any axes that are accepted. A list by resolution has every absence whose spacing is at least `d`, and none whose spacing is under `d` by more than one part in a billion. In between, rounding may go either way, but an unmerged list has a set of equivalents whole or not at all.
+
+Those are the spacings of the six numbers that you gave, taken exactly, with any misfit averaged out. On very slanted axes, a small change in those numbers makes a far larger one in the lattice, so give them with all their digits.
+
+## The reduced cell
+It meets all of Niggli's conditions, the special ones too. Either dot products count as equal when they're within 10⁻⁵ of the shortest edge squared, or they're all compared exactly. Very near a more symmetric lattice, there may be no cell that meets them the first way.
+
+A primitive cell that already meets them to that tolerance keeps its edges, coordinates and operations. That's judged with any misfit averaged out.
 
 ## Merged lists
 Spinel has 3,432 absences to 0.8 Å, and `merged_absences_to_resolution(0.8)` gives the 109 different ones, in order of h, then k, then l.
@@ -130,13 +142,13 @@ The points below rely on these jobs, which are only tested:
 
 Given those, this is what's proved:
 
-- **The group.** A crystal's operations include the identity and every generator, and the product of any two of them. None is listed twice, and each is a product of the generators.
+- **The group.** A crystal's operations include the identity and every generator, and the product of any two of them. None is listed twice, and each is a product of the generators. Their order, and the time that they take, are only tested.
 - **What's accepted.** Every operation of a new crystal has a rotation of finite order, and keeps the lengths and angles of three edges to within the tolerances. That those edges are the shortest is only tested.
 - **What's refused.** An operation that a refusal blames is a generator or a product of them. If it's called endless, no number of repeats brings back the identity. If it's called a misfit, it changes the length or angle as the refusal says, and by more than the tolerance. If there are said to be too many lattice points, there are. The other reasons for refusing a crystal are only tested.
-- **Atoms on mirrors and axes.** Every atom is kept, with its label and in its order. If an operation puts a copy within `merge_distance` of where you typed the atom, the atom ends up at a place that the operation leaves exactly alone. That's checked on every call. No other copy is within `merge_distance` of that place, and an atom with no near copy isn't moved. How far an atom moves, and that it goes to the nearest such place, are only tested.
+- **Atoms on mirrors and axes.** Every atom is kept, with its label and in its order. If an operation puts a copy within `merge_distance` of where you typed the atom, the atom ends up at a place that the operation leaves exactly alone. That's checked on every call. No other copy is within `merge_distance` of that place, and an atom with no near copy isn't moved. That distance is eased by half a part in a billion, and is measured with all the digits that you typed. How far an atom moves, that it goes to the nearest such place, and that rounding never decides for copies that are exactly that far apart, are only tested.
 - **Copies.** `fill` gives the place where each atom ended up, and then all of its copies, each once and with an operation that puts it there. Every operation takes each copy to a copy. Each coordinate is at least 0 and less than 1. Copying adds an error of under 10⁻¹⁴, though a coordinate that you give with over six decimal places is kept only to about 10⁻¹⁰.
 - **Absences.** `absence` calls a reflection absent exactly when one of the group's operations leaves its indices alone and shifts its phase, and it names such an operation. `absences` lists just those that are within your indices, in order and each once. The named operation's copy of an atom is out of phase with it by the same amount, wherever the atom is. Centering is blamed whenever it's enough, and otherwise a screw axis or a glide plane, by whether the operation keeps the hand. That this rule misses no reflection whose waves always cancel is only tested.
-- **Resolution.** `absences_to_resolution(d)` lists only true absences whose measured spacing is at least `d`, in order and each once. It lists every one of those that has |h| ≤ a/d, |k| ≤ b/d and |l| ≤ c/d. That no others exist is only tested. The spacing and those bounds are eased by one part in a billion to allow for rounding. On very slanted axes rounding can be larger than that, and an absence whose spacing is almost exactly `d` can be left off (see REVIEWS.md).
+- **Resolution.** `absences_to_resolution(d)` lists only true absences whose measured spacing is at least `d`, in order and each once. It lists every one of those that has |h| ≤ a/d, |k| ≤ b/d and |l| ≤ c/d. That no others exist is only tested. To allow for rounding, the spacing and those bounds are eased by one part in a billion. In the outer half of that margin, an absence is listed only if it passes a test of its equivalents. That this keeps each set whole is only tested, and so is that spacings are measured closely enough on slanted axes.
 - **Merging.** No two absences in a merged list are equivalent. Each is within the request, is just what `absence` gives for that reflection, and is in order. Each absence of the unmerged list is on the merged one, or has an equivalent there with a larger h, then k, then l. Equivalents are all absent or all allowed.
 - **Limits.** Unless its resolution is called bad, a list, merged or not, is given exactly when its search is within `max_reflections` and its length is within `max_absences`. A refusal gives the true limit, and the true size of a search. If both are over, the search is blamed, and no reflection is tried. A crystal and its reduced crystal have the limits that you gave. Which resolutions are called bad, and the memory that a call takes, are only tested.
 - **Conditions.** A reflection, however high its indices, breaks a listed condition exactly when one of the group's operations forces it to be absent. Each test's operation is in the group, is of the kind that it says, and forces every reflection of the class that fails the test. `broken_condition` finds a breach exactly when `absence` finds an absence, and gives the first condition that's broken and its first test that's failed. These are only tested:
@@ -144,12 +156,15 @@ Given those, this is what's proved:
   - That each condition is complete by itself.
   - The families, their order, and which are implied.
   - That another origin or other generators give the same conditions.
-- **The reduced crystal.** Its edges have the same hand. Each atom is at the same place, with the same label. Each operation is carried over and moves every point as it did before, and no other is added. That the reduced edges span just the crystal's lattice is checked on every call. That the cell is Niggli's, and the floats that give its edges, lengths and angles, are only tested.
+- **The reduced crystal.** Its edges have the same hand. Each atom is at the same place, with the same label. Each operation is carried over and moves every point as it did before, and no other is added. That the reduced edges span just the crystal's lattice is checked on every call. That the cell is Niggli's, that one which is already reduced is kept, and the floats that give its edges, lengths and angles, are only tested.
 
 ## What's tested
 - **Rounding.** What the default allows for is tried with the worst error in all eight directions, in the largest cell that it covers. That's done for all 32 site symmetries in every orientation, on cubic, hexagonal and two kinds of rhombohedral axes, and for each special position in 24ths of the 16 space groups below.
 - **Known answers.** The tests have the orders, Wyckoff multiplicities and reflection conditions of 16 space groups, written from memory of International Tables and not compared with another program. They also have over 2,000 Niggli cells.
 - **A plain model.** Generated subgroups in slanted settings are compared with floating-point strains, sites, spacings and structure factors, and with their own reduced cells. Each atom's move is compared too, down to the smallest cell that's allowed. Their lists of absences are asked for with each limit just under, at and far over what's needed. Their merged lists are compared with the whole ones, weeded a set at a time.
 - **Conditions.** Generated subgroups in slanted supercells of up to nine times the volume are compared with a model that tries every possible test on a box of reflections. They're also compared with themselves at another origin, from other generators. The printed lines are checked for spinel, garnet, calcite and a dozen other groups.
+- **Slanted axes.** The 16 groups are put on drawn axes, up to the flattest cell that's accepted, and their reduced edges and first absences are compared with those on ordinary axes. Sets of equivalents have to be whole at the very float where they drop out of a list.
+- **Ties.** Copies are tried at `merge_distance` and just past it, in seven groups and from each equivalent place. Reduced cells are checked against Křivý and Gruber's steps, for lattices that are near every kind of tie, and for needles and plates.
+- **Long lists of generators.** Shuffled lists, with operations dropped, repeated or added, have to give the same order as a plain search.
 - **Reading.** Every decimal shift of up to six places is tried.
 - **Extremes.** Needles, nearly flat cells and very slanted edges have to work or be refused. The Rust tests run the largest jobs, and share a crystal between threads. `sh slow/largest.sh` runs the three that are slowest.

@@ -262,7 +262,8 @@ spec fn Site.is_image(self, op: Operation, point: Point) -> Bool {
   any place: Point { op.takes(point, place) and sites.is_at(@position, place) }
 }
 
-// Returns the Niggli cell of the lattice that the cell's edges and the group's centering span.
+// Returns the Niggli cell of the lattice that the cell's edges and the group's centering span. A
+// primitive cell that already meets Niggli's conditions, to the tolerance, keeps its edges.
 export fn Crystal.reduced_cell(self) -> ReducedCell {
   claim result.given_edges == @reduction.inverse and matrix.volume_of(result.given_edges) > 0
   claim result.lattice_points == @group.translations().size
