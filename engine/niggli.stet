@@ -5,7 +5,6 @@
 // a tolerance. This lists the few cells whose edges are shortest, and then picks one that meets
 // Niggli's conditions.
 
-import arrays
 import ./basis { Basis }
 import ./cell { Metric }
 import ./matrix { Matrix, Vector }
@@ -69,8 +68,8 @@ fn meets_conditions(edges: Matrix, metric: Metric, allowed: F64) -> Bool {
   [bc, ac, ab] = Choice.new(edges, metric).products
 
   // The first is for products that a is in, and the second for the others.
-  [slack, bc_slack] =
-    arrays.map([aa, bb], square => max(allowed, long_rounding * (square * cc).sqrt()))
+  slack = max(allowed, long_rounding * (aa * cc).sqrt())
+  bc_slack = max(allowed, long_rounding * (bb * cc).sqrt())
   if aa > bb + slack or bb > cc + bc_slack { return false }
   if bc.abs() > bb / 2.0 + bc_slack or max(ac.abs(), ab.abs()) > aa / 2.0 + slack { return false }
   if aa.is_near(bb, slack) and bc.abs() > ac.abs() + slack { return false }

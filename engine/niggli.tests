@@ -1,4 +1,3 @@
-import arrays
 import random
 import ./cell { Cell }
 import ./samples { Sample, Slants, cell_of, closed, has_shape, slanted_edges }
@@ -176,12 +175,12 @@ test "so is a needle's or a plate's, though rounding hides which long edge is sh
   length = 10.0.pow(2.0 + 7.0 * rng.float())
 
   // Each long edge's shadow on a ends near the middle of a step.
-  [b_lean, c_lean] = arrays.map(
-    [0; 2],
+  leans = List.filled_by(
+    2,
     _ => F64(rng.between(-9, 9)) + 0.5 + (rng.float() - 0.5) * 10.0.pow(-5.0 * rng.float()),
   )
 
-  [beta, gamma] = arrays.map([c_lean, b_lean], lean => (lean / length).acos().to_degrees())
+  [gamma, beta] = leans.map(lean => (lean / length).acos().to_degrees()) else panic("there are two")
   cell = each(
     cell_of(0.001, 0.0013, 0.001 * length, 180.0 - gamma, beta, 80.0),
     cell_of(0.001, 0.0007 * length, 0.001 * length, 80.0, beta, gamma),

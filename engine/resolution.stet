@@ -1,6 +1,5 @@
 // Decides which reflections are within a resolution, and gives equivalents the same answer.
 
-import hint
 import ./absence { Reflection }
 import ./cell { Metric }
 import ./matrix { Triple }
@@ -33,12 +32,12 @@ pub fn Resolution.includes(self, hkl: Reflection, operations: [Operation]) -> Bo
   square <= @max_square and (square <= @sure_square or @reaches_all(hkl, operations))
 }
 
-pub fn Resolution.reaches_all(self, hkl: Reflection, operations: [Operation]) -> Bool {
+// This is seldom called, and would slow the search's inner loop if it were part of it. A `simd fn`
+// isn't inlined.
+pub simd fn Resolution.reaches_all(self, hkl: Reflection, operations: [Operation]) -> Bool {
   claim never panics
   claim terminates
 
-  // This is seldom called, and would slow the search's inner loop if it were part of it.
-  hint.no_inline()
   operations.all(op => {
     other = matrix.floats(matrix.row_times(hkl, op.rotation))
     @reciprocal.square(other) <= @max_square and [0, 1, 2].all(i => other[i].abs() <= @bounds[i])
