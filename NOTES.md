@@ -1,8 +1,5 @@
 # Notes
 
-## Open questions about the spec
-- Is a cell "already reduced" if it meets Niggli's conditions exactly, but not to the tolerance? With 10, 10.00004, 12, 80°, 85°, 70°, the tolerance makes a and b equal, and a special condition then asks for them to be swapped. Only a cell that meets the conditions to the tolerance is promised its edges, so this one's are swapped.
-
 ## Rules that must always hold
 1. I get the whole group: my generators, every product of them, each once, and nothing else.
 2. Operations that don't fit my cell, or never close into a crystal's group, are refused, and I'm told why.
@@ -19,7 +16,7 @@
 13. A list that I don't ask to have merged has every one of the equivalents. One by resolution has a set whole or not at all, even when `d` is exactly its spacing.
 14. No absence within my resolution is left off because of the axes that I chose.
 15. Copies that are no further apart than `merge_distance` are one atom, whatever other operations I gave, and at whichever equivalent place I type it.
-16. My reduced cell is Niggli's, and if I gave one that's already reduced, I get it back.
+16. My reduced cell is Niggli's, and if I gave one that's already reduced, I get it back. "Already reduced" means that it's primitive and meets Niggli's conditions to the tolerance. One that meets them only when compared exactly may get other edges.
 
 ## Other rules
 - An operation may have capitals, spaces of any kind, a true minus sign or an en dash for any minus, its terms in any order, and whole coefficients such as `2x` or `2*x`.
