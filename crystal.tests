@@ -152,3 +152,45 @@ test "a cell that's already reduced keeps its edges, coordinates and operations"
   expect crystal.reduced().fill()[0].sites[0].position == [0.1, 0.2, 0.3]
   expect crystal.reduced().operations() == crystal.operations()
 }
+
+test "a cell that's Niggli's exactly keeps its edges only if it's so to the tolerance too" {
+  (b, edges, position) = each(
+    (10.00004, [[0.0, -1.0, 0.0], [-1.0, 0.0, 0.0], [0.0, 0.0, -1.0]], [0.8, 0.9, 0.7]),
+    (10.0001, [[1.0, 0.0, 0.0], [0.0, 1.0, 0.0], [0.0, 0.0, 1.0]], [0.1, 0.2, 0.3]),
+  )
+
+  atoms = [Atom { label: "C", position: [0.1, 0.2, 0.3] }]
+  crystal = Crystal.new(cell_of(10.0, b, 12.0, 80.0, 85.0, 70.0), [], atoms, Options {})
+  expect crystal.reduced_cell().edges == edges
+  expect crystal.reduced().fill()[0].sites.map(site => site.position) == [position]
+}
+
+test "a repeat that only the atoms have doesn't make the reduced cell smaller" {
+  cell = cell_of(5.0, 6.0, 7.0)
+  atoms = [0.0, 0.5].map(x => Atom { label: "X", position: [x, x, x] })
+  reduced = Crystal.new(cell, [], atoms, Options {}).reduced_cell()
+  expect reduced.cell == cell
+  expect reduced.given_edges == matrix.identity
+  expect reduced.lattice_points == 1
+}
+
+// Returns the refusal for a cell of 5 by 6 Å with an atom that has no place.
+fn first_fault(c: F64, gamma: F64, generators: Str) -> Text {
+  atoms = [Atom { label: "X", position: [F64.nan(), 0.0, 0.0] }]
+  cell = cell_of(5.0, 6.0, c, gamma: gamma)
+  _ = Crystal.new(cell, texts(generators), atoms, Options {}) catch refusal { return "{refusal}" }
+  "accepted"
+}
+
+test "faults are refused in the order of cell, text, group, fit, lattice and atoms" {
+  expect first_fault(0.5, 180.0, "-y,x,z; x+y,y,z;x,y,w")
+    == "the angle gamma is 180°, and has to be between 0° and 180°"
+  expect first_fault(0.5, 90.0, "-y,x,z; x+y,y,z;x,y,w")
+    == `can't read the operation "x,y,w": "w" isn't expected here`
+  expect first_fault(0.5, 90.0, "-y,x,z; x+y,y,z")
+    == "(x+y, y, z) can't be in a crystal's group: it shears or stretches the crystal further each time that it's repeated"
+  expect first_fault(0.5, 90.0, "-y,x,z").starts_with("(-y, x, z) doesn't fit the cell")
+  expect first_fault(0.5, 90.0, "")
+    .starts_with("the lattice repeats every 0.5 Å, which is too fine")
+  expect first_fault(7.0, 90.0, "") == "the atom X has a coordinate that isn't a finite number"
+}

@@ -65,6 +65,14 @@ test "every denominator up to 16 is exact" {
   expect parse("x+1/{denominator}, y, z").shift[0] * denominator == steps_per_edge
 }
 
+test "a larger denominator is exact or refused, by its lowest terms" {
+  expect parse("x+1/64,y+1/77,z+1/1000000").shift
+    == [steps_per_edge / 64, steps_per_edge / 77, steps_per_edge / 1_000_000]
+  expect tidied("x+1/64,y+1/77,z+1/1000000") == "x+1/64, y+1/77, z+1/1000000"
+  expect tidied("x+3/27,y,z") == "x+1/9, y, z"
+  expect parse(each("x+1/128,y,z", "x+1/27,y,z")) fails :shift_too_fine
+}
+
 test "each twelfth is known by its decimals, whether they're rounded or cut short" {
   (twelfths, places) = (each(1..12), each(2..7))
   decimals = (F64(twelfths) / 12.0).to_fixed(9)

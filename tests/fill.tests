@@ -226,3 +226,28 @@ test "a lattice that repeats in exactly three merge distances is accepted, in an
   cell = cell_of(edge, edge, edge, gamma: group.gamma)
   expect orbit_of(cell, group.generators, [0.0, 0.0, 0.0], options) succeeds
 }
+
+fn in_thin_cell(options: Options) -> Orbit {
+  orbit_of(cell_of(120.0, 120.0, 4.8, gamma: 120.0), "-y,x-y,z", [0.33, 0.67, 0.25], options)
+}
+
+test "the merge distance can be raised for coarse rounding, up to a third of the shortest repeat" {
+  apart = in_thin_cell(Options {})
+  expect (apart.sites.size, apart.moved) == (3, 0.0)
+
+  merged = in_thin_cell(Options { merge_distance: 1.6 })
+  expect merged.sites.map(site => site.position) == [[1.0 / 3.0, 2.0 / 3.0, 0.25]]
+  expect merged.moved.is_near(0.6928, 5e-5)
+
+  expect in_thin_cell(Options { merge_distance: 1.61 }) fails refusal
+    and "{refusal}"
+      == "the lattice repeats every 4.8 Å, which is too fine to tell one atom from the next; check the edges and the shifts, or lower merge_distance"
+}
+
+test "atoms at equivalent places both appear, each with its own site first" {
+  (here, there) = ([0.1, 0.2, 0.3], [0.9, 0.8, 0.7])
+  atoms = [here, there].map(position => Atom { label: "X", position })
+  filled = Crystal.new(cell_of(5.0, 6.0, 7.0), texts("-x,-y,-z"), atoms, Options {}).fill()
+  expect filled.map(orbit => orbit.sites.map(site => site.position))
+    == [[here, there], [there, here]]
+}

@@ -111,3 +111,16 @@ test "each refusal gives its numbers, and says what to change" {
   expect refusal_of(rock_salt(limited_to(3375, 1079)), 0.8)
     == "the list has more than the limit of 1,079 absences; ask for less, with a coarser resolution or smaller indices, or raise max_absences"
 }
+
+test "the lowest limits allow a resolution that no reflection reaches, and no other" {
+  crystal = rock_salt(limited_to(1, 1))
+  too_coarse = each(5.65, F64.infinity())
+  expect crystal.absences_to_resolution(too_coarse).is_empty()
+  expect crystal.merged_absences_to_resolution(too_coarse).is_empty()
+  expect crystal.absences_to_resolution(5.64) fails :too_many_reflections(27, 1)
+  expect crystal.merged_absences_to_resolution(5.64) fails :too_many_reflections(27, 1)
+
+  words = "the resolution is 0 Å, and has to be positive and keep h, k and l within 100000"
+  expect crystal.absences_to_resolution(0.0) fails refusal and "{refusal}" == words
+  expect crystal.merged_absences_to_resolution(0.0) fails refusal and "{refusal}" == words
+}

@@ -1,7 +1,7 @@
 // On very slanted axes, a crystal has to get the answers that it gets on ordinary ones.
 
 import random
-import /crystal { Crystal }
+import /crystal { Atom, Crystal }
 import /engine/absence { Absence }
 import /engine/cell { Cell }
 import /engine/matrix { Matrix, Vector }
@@ -47,6 +47,25 @@ test "a slanted rhombohedron has no absence before those, and eight more to 10 Ã
   set_time_limit(120s)
   (spacing, count) = each((19.6, 0), (10.0, 14))
   expect grown(needle, needle_generators).absences_to_resolution(spacing).size == count
+}
+
+test "an atom settles on a slanted rhombohedron's center or on its threefold axis" {
+  atoms = [0.0001, 0.0002].map(x => Atom { label: "X", position: [x, 0.0, 0.0] })
+  [on_center, on_axis] = Crystal.new(needle, texts(needle_generators), atoms, Options {}).fill()
+    else panic("there are two")
+  expect on_center.moved.is_near(0.1014, 5e-5)
+  expect on_center.sites.map(site => site.position) == [[0.0, 0.0, 0.0], [0.0, 0.5, 0.5]]
+  expect on_axis.moved.is_near(0.0698, 5e-5)
+  expect on_axis.sites.size == 4
+}
+
+test "a slanted rhombohedron's reduced crystal has ordinary absences and conditions" {
+  reduced = grown(needle, needle_generators).reduced()
+  expect indices(reduced.absences_to_resolution(19.0))
+    == [[-1, 0, 0], [0, -1, 0], [0, 0, -1], [0, 0, 1], [0, 1, 0], [1, 0, 0]]
+  expect indices(reduced.merged_absences_to_resolution(19.0)) == [[1, 0, 0]]
+  expect reduced.conditions().map(family => family.members.map(member => "{member}"))
+    == [["hhl: l=2n", "hkh: k=2n", "hkk: h=2n"]]
 }
 
 test "an absence that's just within the resolution is listed, and one just outside it isn't" {
