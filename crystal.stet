@@ -393,7 +393,7 @@ export fn Crystal.absences_to_resolution(self, min_spacing: F64) -> List<Absence
   claim if succeeds {
     every hkl: Reflection {
       if @resolves(hkl, min_spacing)
-          and @spans(hkl, min_spacing)
+          and resolution.is_in_bounds(hkl, min_spacing, @metric)
           and absence.is_forced(hkl, @operations()) {
         any found in result { found.reflection == hkl }
       }
@@ -406,14 +406,14 @@ export fn Crystal.absences_to_resolution(self, min_spacing: F64) -> List<Absence
   // their limits.
   claim if succeeds {
     result.size <= @options.max_absences and any limits: IndexLimits {
-      @are_limits_for(limits, min_spacing)
+      resolution.are_limits_for(limits, min_spacing, @metric)
         and absence.search_size(limits) <= @options.max_reflections
     }
   }
 
   claim if fails refusal and refusal is not :bad_resolution(_) {
     any limits: IndexLimits {
-      @are_limits_for(limits, min_spacing)
+      resolution.are_limits_for(limits, min_spacing, @metric)
         and absence.is_fair(
           refusal,
           limits,
@@ -424,7 +424,12 @@ export fn Crystal.absences_to_resolution(self, min_spacing: F64) -> List<Absence
     }
   }
 
-  (limits, wanted) = @search_to(min_spacing)
+  wanted = Resolution(min_spacing, @metric)
+  limits = wanted.index_limits()
+  prove every hkl: Reflection {
+    wanted.includes(hkl, @group.operations) == @resolves(hkl, min_spacing)
+  }
+
   absence.list(
     limits,
     @group.operations,
@@ -453,7 +458,7 @@ export fn Crystal.merged_absences_to_resolution(self, min_spacing: F64) -> List<
   claim if succeeds {
     every hkl: Reflection {
       if @resolves(hkl, min_spacing)
-          and @spans(hkl, min_spacing)
+          and resolution.is_in_bounds(hkl, min_spacing, @metric)
           and absence.is_forced(hkl, @operations()) {
         equivalence.stands_for(result, hkl, @operations())
       }
@@ -464,14 +469,14 @@ export fn Crystal.merged_absences_to_resolution(self, min_spacing: F64) -> List<
   // within their limits.
   claim if succeeds {
     result.size <= @options.max_absences and any limits: IndexLimits {
-      @are_limits_for(limits, min_spacing)
+      resolution.are_limits_for(limits, min_spacing, @metric)
         and absence.search_size(limits) <= @options.max_reflections
     }
   }
 
   claim if fails refusal and refusal is not :bad_resolution(_) {
     any limits: IndexLimits {
-      @are_limits_for(limits, min_spacing)
+      resolution.are_limits_for(limits, min_spacing, @metric)
         and equivalence.is_fair(
           refusal,
           limits,
@@ -482,7 +487,20 @@ export fn Crystal.merged_absences_to_resolution(self, min_spacing: F64) -> List<
     }
   }
 
-  (limits, wanted) = @search_to(min_spacing)
+  wanted = Resolution(min_spacing, @metric)
+  limits = wanted.index_limits()
+  prove every hkl: Reflection {
+    wanted.includes(hkl, @group.operations) == @resolves(hkl, min_spacing)
+  }
+
+  proof equivalence.fairness_carries_over(
+    limits,
+    @group.operations,
+    @options,
+    hkl => wanted.includes(hkl, @group.operations),
+    hkl => @resolves(hkl, min_spacing),
+  )
+
   equivalence.merged_list(
     limits,
     @group,
@@ -491,48 +509,8 @@ export fn Crystal.merged_absences_to_resolution(self, min_spacing: F64) -> List<
   )
 }
 
-// Returns the indices to search for a resolution, and the test of what's within it.
-fn Crystal.search_to(self, min_spacing: F64) -> (IndexLimits, Resolution) fails Refusal {
-  if not min_spacing > 0.0 { fail Refusal.bad_resolution(min_spacing) }
-
-  wanted = Resolution(min_spacing, @metric)
-  var limits: IndexLimits = [0, 0, 0]
-  for axis, bound in wanted.bounds {
-    invariant every i in 0..axis { absence.is_limit_for(limits[i], wanted.bounds[i]) }
-
-    limits[axis] = absence.limit_for(bound) else fail Refusal.bad_resolution(min_spacing)
-  }
-
-  (limits, wanted)
-}
-
-// Whether the reflection's planes are at least this far apart, to one part in a billion. In the
-// outer half of that margin, its equivalents' have to be too.
 spec fn Crystal.resolves(self, hkl: Reflection, spacing: F64) -> Bool {
-  square = @metric.reciprocal().square(matrix.floats(hkl))
-  (outer, inner) = ((1.0 + 1e-9) / spacing, (1.0 + 5e-10) / spacing)
-  square <= outer * outer
-    and (square <= inner * inner
-      or Resolution(spacing, @metric).reaches_all(hkl, @group.operations))
-}
-
-// Whether each edge is long enough to cross its index's number of planes that are this far apart.
-// In exact geometry this follows from `resolves`, but that step is only tested.
-spec fn Crystal.spans(self, hkl: Reflection, spacing: F64) -> Bool {
-  every axis in 0..3 {
-    F64(hkl[axis].abs()) <= @metric.length(matrix.identity[axis]) * ((1.0 + 1e-9) / spacing)
-  }
-}
-
-// Whether these are a, b and c divided by the spacing, eased by one part in a billion and rounded
-// down.
-spec fn Crystal.are_limits_for(self, limits: IndexLimits, spacing: F64) -> Bool {
-  every axis in 0..3 {
-    absence.is_limit_for(
-      limits[axis],
-      @metric.length(matrix.identity[axis]) * ((1.0 + 1e-9) / spacing),
-    )
-  }
+  resolution.is_resolved(hkl, spacing, @metric, @group.operations)
 }
 
 // Returns the reflection conditions, such as `0kl: k+l=4n, k=2n`, in families of classes that the

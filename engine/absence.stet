@@ -130,18 +130,6 @@ pub spec fn is_fair(
   }
 }
 
-// Returns the largest index that's within the bound, or none if that's out of range.
-pub fn limit_for(bound: F64) -> IndexLimit? {
-  claim if result is some(limit) { is_limit_for(limit, bound) }
-  claim if 0.0 <= bound <= F64(matrix.max_entry) { result is not none }
-
-  IndexLimit.of(try bound.floor().to_int())
-}
-
-pub spec fn is_limit_for(limit: IndexLimit, bound: F64) -> Bool {
-  F64(limit) <= bound and every index: IndexLimit { index <= limit or not F64(index) <= bound }
-}
-
 // Returns why a reflection is absent, or none if symmetry allows it.
 pub fn find(reflection: Reflection, operations: [Operation]) -> Absence? {
   claim (result is not none) == is_forced(reflection, operations)

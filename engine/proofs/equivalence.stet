@@ -236,3 +236,25 @@ proof fn stands_for_smaller(
   ) else return
   is_transitive(symmetry, hkl, other, kept.reflection)
 }
+
+// A refusal that's fair by one test of what's wanted is fair by any other that agrees with it.
+pub proof fn fairness_carries_over(
+  limits: IndexLimits,
+  operations: [Operation],
+  options: Options,
+  is_wanted: pure fn(Reflection) -> Bool,
+  other_test: pure fn(Reflection) -> Bool,
+) {
+  require every hkl: Reflection { is_wanted(hkl) == other_test(hkl) }
+
+  claim every refusal: Refusal {
+    if is_fair(refusal, limits, operations, options, is_wanted) {
+      is_fair(refusal, limits, operations, options, other_test)
+    }
+  }
+
+  prove every hkl: Reflection {
+    is_largest(hkl, limits, operations, is_wanted)
+      == is_largest(hkl, limits, operations, other_test)
+  }
+}
