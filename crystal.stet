@@ -328,14 +328,9 @@ export fn Crystal.absences(self, limits: IndexLimits) -> List<Absence> fails Ref
   }
 
   claim if succeeds { absence.is_in_order(result) }
-
-  // It's answered exactly when both the search and the list are within their limits.
-  claim if succeeds {
-    absence.search_size(limits) <= @options.max_reflections and result.size <= @options.max_absences
-  }
-
+  claim if succeeds { @is_within_limits(result, :by_indices(limits)) }
   claim if fails refusal {
-    absence.is_fair(refusal, limits, @operations(), @options, _ => true)
+    @is_over_limit(refusal, :by_indices(limits), is_merged: false)
   }
 
   absence.list(limits, @group.operations, @options, _ => true)
@@ -367,13 +362,9 @@ export fn Crystal.merged_absences(self, limits: IndexLimits) -> List<Absence> fa
     }
   }
 
-  // It's answered exactly when both the search and the merged list are within their limits.
-  claim if succeeds {
-    absence.search_size(limits) <= @options.max_reflections and result.size <= @options.max_absences
-  }
-
+  claim if succeeds { @is_within_limits(result, :by_indices(limits)) }
   claim if fails refusal {
-    equivalence.is_fair(refusal, limits, @operations(), @options, _ => true)
+    @is_over_limit(refusal, :by_indices(limits), is_merged: true)
   }
 
   equivalence.merged_list(limits, @group, @options, _ => true)
@@ -386,13 +377,14 @@ export fn Crystal.merged_absences(self, limits: IndexLimits) -> List<Absence> fa
 export fn Crystal.absences_to_resolution(self, min_spacing: F64) -> List<Absence> fails Refusal {
   claim if succeeds {
     every found in result {
-      found.is_justified(@operations()) and @resolves(found.reflection, min_spacing)
+      found.is_justified(@operations())
+        and resolution.is_resolved(found.reflection, min_spacing, @metric, @operations())
     }
   }
 
   claim if succeeds {
     every hkl: Reflection {
-      if @resolves(hkl, min_spacing)
+      if resolution.is_resolved(hkl, min_spacing, @metric, @operations())
           and resolution.is_in_bounds(hkl, min_spacing, @metric)
           and absence.is_forced(hkl, @operations()) {
         any found in result { found.reflection == hkl }
@@ -401,33 +393,16 @@ export fn Crystal.absences_to_resolution(self, min_spacing: F64) -> List<Absence
   }
 
   claim if succeeds { absence.is_in_order(result) }
-
-  // A resolution that makes sense is answered exactly when both the search and the list are within
-  // their limits.
-  claim if succeeds {
-    result.size <= @options.max_absences and any limits: IndexLimits {
-      resolution.are_limits_for(limits, min_spacing, @metric)
-        and absence.search_size(limits) <= @options.max_reflections
-    }
-  }
-
+  claim if succeeds { @is_within_limits(result, :by_resolution(min_spacing)) }
   claim if fails refusal and refusal is not :bad_resolution(_) {
-    any limits: IndexLimits {
-      resolution.are_limits_for(limits, min_spacing, @metric)
-        and absence.is_fair(
-          refusal,
-          limits,
-          @operations(),
-          @options,
-          hkl => @resolves(hkl, min_spacing),
-        )
-    }
+    @is_over_limit(refusal, :by_resolution(min_spacing), is_merged: false)
   }
 
   wanted = Resolution(min_spacing, @metric)
   limits = wanted.index_limits()
   prove every hkl: Reflection {
-    wanted.includes(hkl, @group.operations) == @resolves(hkl, min_spacing)
+    wanted.includes(hkl, @group.operations)
+      == resolution.is_resolved(hkl, min_spacing, @metric, @operations())
   }
 
   absence.list(
@@ -445,7 +420,7 @@ export fn Crystal.merged_absences_to_resolution(self, min_spacing: F64) -> List<
   claim if succeeds {
     every found in result {
       found.is_justified(@operations())
-        and @resolves(found.reflection, min_spacing)
+        and resolution.is_resolved(found.reflection, min_spacing, @metric, @operations())
         and @absence(found.reflection) == found
     }
   }
@@ -457,7 +432,7 @@ export fn Crystal.merged_absences_to_resolution(self, min_spacing: F64) -> List<
   // No absence is lost: each is listed, or else a larger equivalent is.
   claim if succeeds {
     every hkl: Reflection {
-      if @resolves(hkl, min_spacing)
+      if resolution.is_resolved(hkl, min_spacing, @metric, @operations())
           and resolution.is_in_bounds(hkl, min_spacing, @metric)
           and absence.is_forced(hkl, @operations()) {
         equivalence.stands_for(result, hkl, @operations())
@@ -465,40 +440,23 @@ export fn Crystal.merged_absences_to_resolution(self, min_spacing: F64) -> List<
     }
   }
 
-  // A resolution that makes sense is answered exactly when both the search and the merged list are
-  // within their limits.
-  claim if succeeds {
-    result.size <= @options.max_absences and any limits: IndexLimits {
-      resolution.are_limits_for(limits, min_spacing, @metric)
-        and absence.search_size(limits) <= @options.max_reflections
-    }
-  }
-
+  claim if succeeds { @is_within_limits(result, :by_resolution(min_spacing)) }
   claim if fails refusal and refusal is not :bad_resolution(_) {
-    any limits: IndexLimits {
-      resolution.are_limits_for(limits, min_spacing, @metric)
-        and equivalence.is_fair(
-          refusal,
-          limits,
-          @operations(),
-          @options,
-          hkl => @resolves(hkl, min_spacing),
-        )
-    }
+    @is_over_limit(refusal, :by_resolution(min_spacing), is_merged: true)
   }
 
   wanted = Resolution(min_spacing, @metric)
   limits = wanted.index_limits()
   prove every hkl: Reflection {
-    wanted.includes(hkl, @group.operations) == @resolves(hkl, min_spacing)
+    wanted.includes(hkl, @group.operations)
+      == resolution.is_resolved(hkl, min_spacing, @metric, @operations())
   }
 
-  proof equivalence.fairness_carries_over(
+  proof merged_refusals_are_fair(
+    self,
+    :by_resolution(min_spacing),
     limits,
-    @group.operations,
-    @options,
     hkl => wanted.includes(hkl, @group.operations),
-    hkl => @resolves(hkl, min_spacing),
   )
 
   equivalence.merged_list(
@@ -509,8 +467,68 @@ export fn Crystal.merged_absences_to_resolution(self, min_spacing: F64) -> List<
   )
 }
 
-spec fn Crystal.resolves(self, hkl: Reflection, spacing: F64) -> Bool {
-  resolution.is_resolved(hkl, spacing, @metric, @group.operations)
+// What a list of absences was asked for by.
+spec type Request = by_indices(IndexLimits) | by_resolution(F64)
+
+// Whether a list that's given is within `max_absences`, and its search within `max_reflections`.
+// With `is_over_limit`, this says that a list is given exactly when both hold.
+spec fn Crystal.is_within_limits(self, found: [Absence], request: Request) -> Bool {
+  found.size <= @options.max_absences and any limits: IndexLimits {
+    @searches(request, limits) and absence.search_size(limits) <= @options.max_reflections
+  }
+}
+
+// Whether a list that's refused really is over a limit, in the way that the refusal says.
+spec fn Crystal.is_over_limit(self, refusal: Refusal, request: Request, is_merged: Bool) -> Bool {
+  any limits: IndexLimits {
+    @searches(request, limits)
+      and if is_merged {
+        equivalence.is_fair(refusal, limits, @operations(), @options, hkl => @wants(request, hkl))
+      } else {
+        absence.is_fair(refusal, limits, @operations(), @options, hkl => @wants(request, hkl))
+      }
+  }
+}
+
+// Whether these are the indices that a request searches up to.
+spec fn Crystal.searches(self, request: Request, limits: IndexLimits) -> Bool {
+  match request {
+    :by_indices(given) => limits == given
+    :by_resolution(spacing) => resolution.are_limits_for(limits, spacing, @metric)
+  }
+}
+
+// Whether a request is about a reflection that's in its search.
+spec fn Crystal.wants(self, request: Request, hkl: Reflection) -> Bool {
+  match request {
+    :by_indices(_) => true
+    :by_resolution(spacing) => resolution.is_resolved(hkl, spacing, @metric, @operations())
+  }
+}
+
+// A merged list may test what's wanted in its own way, so long as that agrees with the request.
+proof fn merged_refusals_are_fair(
+  crystal: Crystal,
+  request: Request,
+  limits: IndexLimits,
+  is_wanted: pure fn(Reflection) -> Bool,
+) {
+  require crystal.searches(request, limits)
+  require every hkl: Reflection { is_wanted(hkl) == crystal.wants(request, hkl) }
+
+  claim every refusal: Refusal {
+    if equivalence.is_fair(refusal, limits, crystal.operations(), crystal.options, is_wanted) {
+      crystal.is_over_limit(refusal, request, is_merged: true)
+    }
+  }
+
+  equivalence.fairness_carries_over(
+    limits,
+    crystal.operations(),
+    crystal.options,
+    is_wanted,
+    hkl => crystal.wants(request, hkl),
+  )
 }
 
 // Returns the reflection conditions, such as `0kl: k+l=4n, k=2n`, in families of classes that the
