@@ -16,7 +16,10 @@ import ./engine/options { Options }
 import ./engine/order
 import ./engine/refusal { Refusal }
 import ./engine/resolution { Resolution }
-import ./engine/sites { Ruler }
+import ./engine/ruler { Ruler }
+import ./engine/settling
+import ./engine/sites
+import ./engine/spot
 
 // A cell with its symmetry and its atoms. It never changes once it's made.
 pub type Crystal {
@@ -135,7 +138,7 @@ export fn Crystal.new(cell: Cell, generators: [Text], atoms: [Atom], options: Op
   metric = given_metric.averaged_over(symmetry.rotations())
   reduction = niggli.reduce(symmetry.lattice_points(), metric)
   repeat = metric.cell_with(reduction.edges, reduction.denominator).a
-  if sites.is_too_fine(repeat, options.merge_distance) { fail Refusal.lattice_too_fine(repeat) }
+  if settling.is_too_fine(repeat, options.merge_distance) { fail Refusal.lattice_too_fine(repeat) }
 
   ruler = Ruler.new(metric, short_edges)
   settled = settle_all(atoms, symmetry, ruler, options.merge_distance)
@@ -166,8 +169,8 @@ fn settle_all(
 
   var settled = List<SettledAtom>()
   for at, atom in atoms {
-    typed = sites.spot_at(atom.position) else fail Refusal.bad_position(at, atom.label)
-    point = sites.settle(typed, symmetry, ruler, merge_distance)
+    typed = spot.spot_at(atom.position) else fail Refusal.bad_position(at, atom.label)
+    point = settling.settle(typed, symmetry, ruler, merge_distance)
       else fail Refusal.no_common_site(at, atom.label)
     moved = ruler.shortest_distance(typed.point, point)
     settled.push(SettledAtom { label: atom.label, point, moved })
@@ -185,8 +188,8 @@ spec fn are_settled(
 ) -> Bool {
   settled.size == atoms.size and every at, atom in atoms {
     settled[at].label == atom.label
-      and sites.spot_at(atom.position) is some(typed)
-      and sites.is_settled(typed, settled[at].point, operations, ruler, merge_distance)
+      and spot.spot_at(atom.position) is some(typed)
+      and settling.is_settled(typed, settled[at].point, operations, ruler, merge_distance)
   }
 }
 
