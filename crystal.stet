@@ -122,15 +122,16 @@ export fn Crystal.new(cell: Cell, generators: [Text], atoms: [Atom], options: Op
 
   given_metric = Metric.of(cell)
   symmetry = group.close(parse_all(generators), options.max_lattice_points)
-  short_edges = basis.shortened(matrix.identity, given_metric)
 
-  // Each generator can be within the tolerance while a product isn't, so all are tested.
+  // Fit is judged on the shortest edges of the cell as it was given, misfit and all. Each generator
+  // can be within the tolerance while a product isn't, so all are tested.
+  given_short_edges = basis.shortened(matrix.identity, given_metric)
   for at, op in symmetry.operations {
     invariant every i in 0..at {
-      fit.fits(symmetry.operations[i], short_edges, given_metric, options)
+      fit.fits(symmetry.operations[i], given_short_edges, given_metric, options)
     }
 
-    if fit.distortion(op, short_edges, given_metric, options) is some(distortion) {
+    if fit.distortion(op, given_short_edges, given_metric, options) is some(distortion) {
       fail Refusal.misfit(op, distortion)
     }
   }
@@ -140,7 +141,7 @@ export fn Crystal.new(cell: Cell, generators: [Text], atoms: [Atom], options: Op
   repeat = metric.cell_with(reduction.edges, reduction.denominator).a
   if settling.is_too_fine(repeat, options.merge_distance) { fail Refusal.lattice_too_fine(repeat) }
 
-  ruler = Ruler.new(metric, short_edges)
+  ruler = Ruler.new(metric, given_short_edges)
   settled = settle_all(atoms, symmetry, ruler, options.merge_distance)
   Crystal { cell, metric, group: symmetry, reduction, atoms: settled, options }
 }
@@ -172,7 +173,7 @@ fn settle_all(
     typed = spot.spot_at(atom.position) else fail Refusal.bad_position(at, atom.label)
     point = settling.settle(typed, symmetry, ruler, merge_distance)
       else fail Refusal.no_common_site(at, atom.label)
-    moved = ruler.shortest_distance(typed.point, point)
+    moved = ruler.distance_at_any_range(typed.point, point)
     settled.push(SettledAtom { label: atom.label, point, moved })
   }
 

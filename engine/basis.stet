@@ -172,6 +172,13 @@ pub proof fn operations_move_alike(
 
 // Returns the three shortest vectors that span the same lattice as the rows of `start`, shortest
 // first. This is Minkowski's reduction.
+//
+// Which vectors those are depends on the metric, so these callers can't share one answer:
+//
+// - `Metric.of` asks with a slanted cell's rough metric, for a frame that keeps its digits.
+// - `Crystal.new` asks with the cell as it was given, for the edges that operations have to fit.
+// - `Ruler.new` asks once the misfit is averaged out, for the edges that atoms are measured along.
+// - `niggli.reduce` asks with that metric too, but for the finer lattice that centering makes.
 pub fn shortened(start: Matrix, metric: Metric) -> Matrix fails Refusal {
   claim if fails refusal { refusal is :too_skewed }
 

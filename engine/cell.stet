@@ -33,12 +33,31 @@ pub type Metric {
   frame: Frame? = none,
 }
 
-// The rows of `edges` are short edges in terms of the cell's, and `inverse` goes the other way.
+// The short edges that a slanted cell is measured on. The rows of `edges` are those in terms of the
+// cell's, and `inverse` goes the other way.
+//
+// It only keeps digits, so unlike a `Basis` it's never refused and carries no points. It's in
+// floats, since a search puts every reflection through it.
 type Frame { edges: [Triple; 3], inverse: [Triple; 3] }
 
+fn Frame.new(edges: Matrix) -> Frame {
+  inverse = matrix.divided(matrix.adjugate(edges), matrix.determinant(edges))
+  Frame { edges: matrix.map(edges, matrix.floats), inverse: matrix.map(inverse, matrix.floats) }
+}
+
+// Returns a cell's metric, or refuses six numbers that aren't a cell.
 pub fn Metric.of(cell: Cell) -> Metric fails Refusal {
   claim if fails refusal { refusal is :bad_edge(_, _) | :bad_angle(_, _) | :no_volume }
 
+  check_ranges(cell)
+  plain = on_own_edges(cell)
+  volume_squared = plain.volume_squared()
+  if volume_squared < share_squared(min_volume_share, cell) { fail Refusal.no_volume }
+  if volume_squared >= share_squared(ordinary_volume_share, cell) { return plain }
+  on_short_edges(cell, plain) else plain
+}
+
+fn check_ranges(cell: Cell) fails Refusal {
   for (name, length) in [("a", cell.a), ("b", cell.b), ("c", cell.c)] {
     if not min_edge <= length <= max_edge { fail Refusal.bad_edge(name, length) }
   }
@@ -46,30 +65,27 @@ pub fn Metric.of(cell: Cell) -> Metric fails Refusal {
   for (name, angle) in [("alpha", cell.alpha), ("beta", cell.beta), ("gamma", cell.gamma)] {
     if not 0.0 < angle < 180.0 { fail Refusal.bad_angle(name, angle) }
   }
+}
 
+// Returns the square of a volume that's this share of a * b * c.
+fn share_squared(share: F64, cell: Cell) -> F64 { (share * cell.a * cell.b * cell.c).powi(2) }
+
+fn on_own_edges(cell: Cell) -> Metric {
   bc = cell.b * cell.c * cosine(cell.alpha)
   ac = cell.a * cell.c * cosine(cell.beta)
   ab = cell.a * cell.b * cosine(cell.gamma)
-  metric = Metric {
+  Metric {
     products: [[cell.a * cell.a, ab, ac], [ab, cell.b * cell.b, bc], [ac, bc, cell.c * cell.c]],
   }
+}
 
-  volume_squared = metric.volume_squared()
-  if volume_squared < (min_volume_share * cell.a * cell.b * cell.c).powi(2) {
-    fail Refusal.no_volume
-  }
-
-  if volume_squared >= (ordinary_volume_share * cell.a * cell.b * cell.c).powi(2) { return metric }
-
-  // Rough lengths are enough to find short edges. `Crystal.new` refuses a cell that has none.
-  edges = basis.shortened(matrix.identity, metric) catch _ { return metric }
-  inverse = matrix.divided(matrix.adjugate(edges), matrix.determinant(edges))
-  frame = Frame {
-    edges: matrix.map(edges, matrix.floats),
-    inverse: matrix.map(inverse, matrix.floats),
-  }
-
-  Metric { products: precise_products(cell, edges), frame }
+// Returns the cell's metric in a frame, whose edges a rough metric is enough to find.
+//
+// That's none if the cell is too skewed to have any. It isn't refused for that yet, since a fault
+// in the generators is reported first. `Crystal.new` refuses it when it looks for the same edges.
+fn on_short_edges(cell: Cell, rough: Metric) -> Metric? {
+  edges = basis.shortened(matrix.identity, rough) catch _ { return none }
+  Metric { products: precise_products(cell, edges), frame: Frame(edges) }
 }
 
 // Returns the dot products of the rows of `edges`. In the flattest cell, their terms cancel to 13

@@ -7,8 +7,14 @@ import ./operation { Operation, Point, steps_per_edge }
 import ./refusal { Refusal }
 import ./spot { Spot }
 
-// The metric is that of the short edges.
-pub type Ruler { metric: Metric, pub readonly short_edges: Basis }
+// A ruler works on the lattice's shortest edges, because only there does rounding each coordinate
+// find the nearest cell. They're a `Basis`, since points and operations are carried over to them
+// exactly. It has them on any axes, whether or not the cell's own metric has a frame.
+pub type Ruler {
+  // Measures vectors that are given in terms of the short edges.
+  metric: Metric,
+  pub readonly short_edges: Basis,
+}
 
 // The search for the shortest edges begins from the rows of `edges`.
 pub fn Ruler.new(metric: Metric, edges: Matrix) -> Ruler fails Refusal {
@@ -33,9 +39,9 @@ pub fn Ruler.offset(self, from: Point, to: Point) -> Vector {
 
 fn Ruler.length(self, offset: Vector) -> F64 { @metric.length(offset) / F64(steps_per_edge) }
 
-// Returns the distance from a spot to its copy, in ångströms. If they aren't near one another, it
-// may be too large.
-pub fn Ruler.gap(self, spot: Spot, op: Operation) -> F64 {
+// Returns the distance from a spot to its copy, in ångströms, with all the digits that were typed.
+// It tries only the rounded way, so for a copy that's too far to merge, it may be too large.
+pub fn Ruler.distance_to_near_copy(self, spot: Spot, op: Operation) -> F64 {
   offset = @offset(spot.point, op.apply(spot.point))
   turned = spot.turned_rest(op)
   rest = matrix.triple_times(
@@ -45,9 +51,9 @@ pub fn Ruler.gap(self, spot: Spot, op: Operation) -> F64 {
   @metric.square(matrix.map([0, 1, 2], i => F64(offset[i]) + rest[i])).sqrt() / F64(steps_per_edge)
 }
 
-// Returns the distance between any two points. The shortest way is never more than one of each
-// short edge from the rounded one.
-pub fn Ruler.shortest_distance(self, from: Point, to: Point) -> F64 {
+// Returns the distance between two points, in ångströms, however far apart they are. The shortest
+// way is never more than one of each short edge from the rounded one.
+pub fn Ruler.distance_at_any_range(self, from: Point, to: Point) -> F64 {
   rounded = @offset(from, to)
   var least = F64.infinity()
   for at in 0..27 {

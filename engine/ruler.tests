@@ -14,7 +14,9 @@ test "the ruler is right about any distance that could merge" (slants: Slants, w
   far = operation.wrapped(matrix.row_times(matrix.scaled(direction, scale), matrix.adjugate(edges)))
   for shift in [far, operation.wrapped(matrix.scaled(far, -1))] {
     step = Operation { rotation: matrix.identity, shift }
-    expect ruler.gap(Spot { point: [0, 0, 0], rest: [0.0; 3] }, step).is_near(furthest, 1e-6)
-    expect ruler.gap(Spot { point: far, rest: [0.0; 3] }, step).is_near(furthest, 1e-6)
+    expect ruler.distance_to_near_copy(Spot { point: [0, 0, 0], rest: [0.0; 3] }, step)
+      .is_near(furthest, 1e-6)
+    expect ruler.distance_to_near_copy(Spot { point: far, rest: [0.0; 3] }, step)
+      .is_near(furthest, 1e-6)
   }
 }

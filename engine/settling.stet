@@ -39,11 +39,12 @@ pub fn settle(typed: Spot, symmetry: Group, ruler: Ruler, merge_distance: F64) -
         and not is_clear(typed, symmetry.operations, ruler, merge_distance))
 
     near = symmetry.operations.filter(
-      op => op.apply(spot.point) == spot.point or ruler.gap(spot, op) <= eased(merge_distance)
+      op => op.apply(spot.point) == spot.point
+        or ruler.distance_to_near_copy(spot, op) <= eased(merge_distance)
     )
 
     prove every op in symmetry.operations {
-      if ruler.gap(typed, op) <= eased(merge_distance) { near.has(op) }
+      if ruler.distance_to_near_copy(typed, op) <= eased(merge_distance) { near.has(op) }
     }
 
     if near.all(op => op.apply(spot.point) == spot.point) { return spot.point }
@@ -58,7 +59,8 @@ pub fn settle(typed: Spot, symmetry: Group, ruler: Ruler, merge_distance: F64) -
 // Whether each copy of the spot is either at the same point or further than `merge_distance`.
 spec fn is_clear(spot: Spot, operations: [Operation], ruler: Ruler, merge_distance: F64) -> Bool {
   every op in operations {
-    op.apply(spot.point) == spot.point or not ruler.gap(spot, op) <= eased(merge_distance)
+    op.apply(spot.point) == spot.point
+      or not ruler.distance_to_near_copy(spot, op) <= eased(merge_distance)
   }
 }
 
@@ -71,7 +73,7 @@ spec fn has_merged(
   merge_distance: F64,
 ) -> Bool {
   every op in operations {
-    if ruler.gap(typed, op) <= eased(merge_distance) { op.apply(place) == place }
+    if ruler.distance_to_near_copy(typed, op) <= eased(merge_distance) { op.apply(place) == place }
   }
 }
 
