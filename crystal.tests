@@ -1,10 +1,7 @@
 import ./engine/samples { Sample, cell_of, has_shape, texts }
+import ./tests/crystals { grown }
 
-fn grown(cell: Cell, generators: Str, options: Options = Options {}) -> Crystal {
-  Crystal.new(cell, texts(generators), [], options)
-}
-
-fn refusal_of(cell: Cell, generators: Str, options: Options = Options {}) -> Text {
+fn refusal_to_grow(cell: Cell, generators: Str, options: Options = Options {}) -> Text {
   _ = grown(cell, generators, options) catch refusal { return "{refusal}" }
   "accepted"
 }
@@ -20,17 +17,17 @@ test "no sample with a rotation fits a triclinic cell" {
 }
 
 test "a misfit names the operation, and the length or angle that it would change" {
-  expect refusal_of(cell_of(5.0, 5.2, 7.0), "-y,x,z")
+  expect refusal_to_grow(cell_of(5.0, 5.2, 7.0), "-y,x,z")
     == "(-y, x, z) doesn't fit the cell: it would change the length of a from 5 Å to 5.2 Å"
-  expect refusal_of(cell_of(5.0, 6.0, 7.0, beta: 95.0), "-x,-y,z+1/2")
+  expect refusal_to_grow(cell_of(5.0, 6.0, 7.0, beta: 95.0), "-x,-y,z+1/2")
     == "(-x, -y, z+1/2) doesn't fit the cell: it would change the angle between a and c from 95° to 85°"
 }
 
 test "a misfit that's finer than the usual rounding still shows two different numbers" {
   strict = Options { length_tolerance: 1e-6, angle_tolerance: 1e-4 }
-  expect refusal_of(cell_of(5.43102, 5.43104, 7.0), "-y,x,z", strict)
+  expect refusal_to_grow(cell_of(5.43102, 5.43104, 7.0), "-y,x,z", strict)
     .ends_with("the length of a from 5.43102 Å to 5.43104 Å")
-  expect refusal_of(cell_of(5.0, 6.0, 7.0, 90.0002), "-x,y,-z", strict)
+  expect refusal_to_grow(cell_of(5.0, 6.0, 7.0, 90.0002), "-x,y,-z", strict)
     .ends_with("the angle between b and c from 90.0002° to 89.9998°")
 }
 
@@ -93,13 +90,14 @@ test "slanted edges don't hide a misfit" {
 
 test "each refusal explains itself" {
   cube = cell_of(5.0, 5.0, 5.0)
-  expect refusal_of(cube, "x,y,w") == `can't read the operation "x,y,w": "w" isn't expected here`
-  expect refusal_of(cube, "2x,y,z")
+  expect refusal_to_grow(cube, "x,y,w")
+    == `can't read the operation "x,y,w": "w" isn't expected here`
+  expect refusal_to_grow(cube, "2x,y,z")
     == "(2x, y, z) can't be in a crystal's group: it multiplies volumes by 2"
-  expect refusal_of(cube, "-y,x,z; -y,x-y,z")
+  expect refusal_to_grow(cube, "-y,x,z; -y,x-y,z")
     == "the operations never close into a crystal's group: (-y, x, z) followed by (-y, x-y, z) is (-x, -x-y, z), and it shears or stretches the crystal further each time that it's repeated"
-  expect refusal_of(cube, "x+0.001,y,z").contains("more than 512 lattice points")
-  expect refusal_of(cell_of(5.0, -1.0, 5.0), "").starts_with("the edge b is -1 Å")
+  expect refusal_to_grow(cube, "x+0.001,y,z").contains("more than 512 lattice points")
+  expect refusal_to_grow(cell_of(5.0, -1.0, 5.0), "").starts_with("the edge b is -1 Å")
 }
 
 test "a face-centered cube reduces to a rhombohedron, even if it's typed with rounding" {

@@ -72,7 +72,9 @@ fn plainly_closed(generators: [Operation]) -> List<Operation> {
   found.keys()
 }
 
-test "a long list of generators gives its products in the same order as a short one" (seed: u32) {
+test "a long list of generators gives its products in the same order as a plain search" (
+  seed: u32,
+) {
   set_time_limit(120s)
   saved = saved_list("-y,x,z+1/4; -x,-y,-z; x+1/2,y,z", seed)
 

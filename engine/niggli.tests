@@ -168,7 +168,7 @@ test "the reduced cell is Niggli's, however near the lattice is to a tie" (seed:
   }
 }
 
-test "so is a needle's or a plate's, though rounding hides which long edge is shortest" (
+test "a needle's or a plate's reduced cell is Niggli's, though rounding hides which edge is shortest" (
   seed: u32,
 ) {
   var rng = random.new(seed)

@@ -1,11 +1,5 @@
-import /crystal { Crystal }
-import /engine/cell { Cell }
-import /engine/options { Options }
-import /engine/samples { Sample, cell_of, texts }
-
-fn grown(cell: Cell, generators: Str) -> Crystal {
-  Crystal.new(cell, texts(generators), [], Options {})
-}
+import /engine/samples { Sample, cell_of }
+import ./crystals { grown }
 
 fn is_even(n: Int) -> Bool { n % 2 == 0 }
 

@@ -2,14 +2,10 @@
 
 import /crystal { Atom, Crystal }
 import /engine/absence { Reflection }
-import /engine/cell { Cell }
 import /engine/condition { Condition }
 import /engine/options { Options }
 import /engine/samples { Sample, cell_of, texts }
-
-fn grown(cell: Cell, generators: Str, options: Options = Options {}) -> Crystal {
-  Crystal.new(cell, texts(generators), [], options)
-}
+import ./crystals { grown, monoclinic, spinel }
 
 // Writes each family on one line, with a bar between its members.
 fn families(crystal: Crystal) -> List<Text> {
@@ -23,14 +19,11 @@ fn blamed(found: Condition) -> List<Text> {
   found.tests.map(each => "{each.cause.name} {each.operation}")
 }
 
-fn monoclinic() -> Crystal {
-  grown(cell_of(5.1, 6.2, 7.3, beta: 104.0), Sample.p21_c.generators)
-}
+fn p21_c() -> Crystal { monoclinic(Sample.p21_c.generators) }
 
 test "a glide plane gives a zone, and a screw axis a row" {
-  expect families(monoclinic()) == ["h0l: l=2n", "0k0: k=2n"]
-  [zone, row] =
-    monoclinic().conditions().map(family => family.members[0]) else panic("there are two")
+  expect families(p21_c()) == ["h0l: l=2n", "0k0: k=2n"]
+  [zone, row] = p21_c().conditions().map(family => family.members[0]) else panic("there are two")
   expect zone.class == :zone([0, 1, 0])
   expect zone.tests[0].coefficients == [0, 0, 1] and zone.tests[0].divisor == 2
   expect blamed(zone) == ["glide_plane x, -y+1/2, z+1/2"]
@@ -39,7 +32,7 @@ test "a glide plane gives a zone, and a screw axis a row" {
 }
 
 test "a group that forces no absence has no conditions" {
-  expect grown(cell_of(5.1, 6.2, 7.3, beta: 104.0), each("", "-x,-y,-z")).conditions().is_empty()
+  expect monoclinic(each("", "-x,-y,-z")).conditions().is_empty()
 }
 
 test "a row is implied if the zones cover it, and isn't listed if centering does" {
@@ -63,15 +56,13 @@ test "a row is implied if hkl and a zone cover all of it, but not if hkl alone c
   expect families(grown(cell, "-x,-y,z+1/6")).last() == "00l: l=6n"
 }
 
-fn spinel(generators: Str = Sample.fd_3m.generators) -> Crystal {
-  grown(cell_of(8.08, 8.08, 8.08), generators, Options { max_reflections: 1, max_absences: 1 })
-}
+const lowest_limits = Options { max_reflections: 1, max_absences: 1 }
 
 const spinel_at_other_origin =
   "-x,-y+1/2,z+1/2; z,x,y; y+3/4,x+1/4,-z+3/4; -x+1/4,-y+1/4,-z+1/4; x,y+1/2,z+1/2"
 
 test "spinel has three families at either origin, whatever the limits are" {
-  crystal = spinel(each(Sample.fd_3m.generators, spinel_at_other_origin))
+  crystal = spinel(lowest_limits, each(Sample.fd_3m.generators, spinel_at_other_origin))
   expect families(crystal) == [
     "hkl: h+k=2n, h+l=2n",
     "0kl: k+l=4n, k=2n | h0l: h+l=4n, h=2n | hk0: h+k=4n, h=2n",
@@ -142,20 +133,20 @@ fn first_failure(crystal: Crystal, reflection: Reflection) -> Text {
 }
 
 test first_failure {
-  monoclinic(), [2, 0, -3]     => "l=2n in h0l"
-  monoclinic(), [0, 99_999, 0] => "k=2n in 0k0"
-  monoclinic(), [1, 1, 1]      => "none"
-  monoclinic(), [0, 0, 0]      => "none"
-  spinel(), [1, 1, 0]          => "h+l=2n in hkl"
-  spinel(), [2, 0, 0]          => "h+l=4n in h0l"
-  spinel(), [0, 0, 99_998]     => "k+l=4n in 0kl"
-  spinel(), [2, 2, 2]          => "none"
-  spinel(), [4, 0, 0]          => "none"
-  garnet(), [2, 2, 2]          => "2h+l=4n in hhl"
-  slanted(), [3, -2, 1]        => "l=2n in hkl with 2h+3k=0"
-  slanted(), [2, -1, 0]        => "k=2n in (-2k, k, 0)"
-  slanted(), [3, -2, 2]        => "none"
-  slanted(), [4, -2, 0]        => "none"
+  p21_c(), [2, 0, -3]                   => "l=2n in h0l"
+  p21_c(), [0, 99_999, 0]               => "k=2n in 0k0"
+  p21_c(), [1, 1, 1]                    => "none"
+  p21_c(), [0, 0, 0]                    => "none"
+  spinel(lowest_limits), [1, 1, 0]      => "h+l=2n in hkl"
+  spinel(lowest_limits), [2, 0, 0]      => "h+l=4n in h0l"
+  spinel(lowest_limits), [0, 0, 99_998] => "k+l=4n in 0kl"
+  spinel(lowest_limits), [2, 2, 2]      => "none"
+  spinel(lowest_limits), [4, 0, 0]      => "none"
+  garnet(), [2, 2, 2]                   => "2h+l=4n in hhl"
+  slanted(), [3, -2, 1]                 => "l=2n in hkl with 2h+3k=0"
+  slanted(), [2, -1, 0]                 => "k=2n in (-2k, k, 0)"
+  slanted(), [3, -2, 2]                 => "none"
+  slanted(), [4, -2, 0]                 => "none"
 }
 
 test "a broken condition may name another operation than the absence's explanation" {

@@ -1,21 +1,15 @@
 // Lists of absences that are too large to ask for. The Rust tests have the cases that take long.
 
 import /crystal { Crystal }
-import /engine/cell { Cell }
 import /engine/options { Options }
-import /engine/samples { Sample, cell_of, texts }
-
-fn grown(cell: Cell, generators: Str, options: Options = Options {}) -> Crystal {
-  Crystal.new(cell, texts(generators), [], options)
-}
+import /engine/samples { Sample, cell_of }
+import ./crystals { grown, monoclinic }
 
 fn rock_salt(options: Options = Options {}) -> Crystal {
   grown(cell_of(5.64, 5.64, 5.64), Sample.fm_3m.generators, options)
 }
 
-fn small_crystal(options: Options = Options {}) -> Crystal {
-  grown(cell_of(5.1, 6.2, 7.3, beta: 104.0), "-x,y+1/2,-z", options)
-}
+fn small_crystal(options: Options = Options {}) -> Crystal { monoclinic("-x,y+1/2,-z", options) }
 
 fn limited_to(max_reflections: Int, max_absences: Int) -> Options {
   Options { max_reflections, max_absences }
@@ -100,15 +94,15 @@ test "the lowest limits allow an empty list, and a question about any one reflec
   expect crystal.absence([0, 99_999, 0]) is not none
 }
 
-fn refusal_of(crystal: Crystal, min_spacing: F64) -> Text {
+fn refusal_to_list(crystal: Crystal, min_spacing: F64) -> Text {
   _ = crystal.absences_to_resolution(min_spacing) catch refusal { return "{refusal}" }
   "answered"
 }
 
 test "each refusal gives its numbers, and says what to change" {
-  expect refusal_of(rock_salt(), 0.01)
+  expect refusal_to_list(rock_salt(), 0.01)
     == "the search has 1,439,069,689 reflections, and the limit is 200,000,000; ask for less, with a coarser resolution or smaller indices, or raise max_reflections"
-  expect refusal_of(rock_salt(limited_to(3375, 1079)), 0.8)
+  expect refusal_to_list(rock_salt(limited_to(3375, 1079)), 0.8)
     == "the list has more than the limit of 1,079 absences; ask for less, with a coarser resolution or smaller indices, or raise max_absences"
 }
 

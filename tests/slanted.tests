@@ -2,20 +2,12 @@
 
 import random
 import /crystal { Atom, Crystal }
-import /engine/absence { Absence }
 import /engine/cell { Cell }
 import /engine/matrix { Matrix, Vector }
 import /engine/operation { Operation }
 import /engine/options { Options }
 import /engine/samples { Sample, Slant, Slants, cell_of, closed, has_shape, slanted_edges, texts }
-
-fn grown(cell: Cell, generators: Str) -> Crystal {
-  Crystal.new(cell, texts(generators), [], Options {})
-}
-
-fn indices(absences: [Absence]) -> List<Vector> {
-  absences.map(absence => matrix.map(absence.reflection, index => index))
-}
+import ./crystals { grown, indices }
 
 // A rhombohedron of 20 Å and 80°, and R-3c on the same axes.
 const needle = cell_of(
