@@ -2,7 +2,7 @@
 
 import ./cell { Cell }
 import ./group { Group }
-import ./matrix { Matrix }
+import ./matrix { Matrix, Vector }
 import ./notation
 import ./operation { Operation }
 
@@ -95,4 +95,20 @@ pub fn slanted_edges(slants: [Slant]) -> Matrix {
   }
 
   edges
+}
+
+// Returns the operation with this rotation and shift on other edges, which may be a supercell's.
+// That's none if it doesn't map their lattice onto itself, or if a coefficient would be too large.
+pub fn on_edges(rotation: Matrix, shift: Vector, edges: Matrix) -> Operation? {
+  to_old = matrix.transposed(edges)
+  (to_new, size) = (matrix.adjugate(to_old), matrix.determinant(to_old))
+  turned = matrix.product(to_new, matrix.product(rotation, to_old))
+  if turned.any(row => row.any(n => n % size != 0)) { return none }
+
+  carried = matrix.divided(turned, size)
+  if not matrix.is_small(carried) { return none }
+  Operation {
+    rotation: carried,
+    shift: operation.wrapped(matrix.divided_vector(matrix.times_column(to_new, shift), size)),
+  }
 }

@@ -9,9 +9,10 @@ import /engine/condition { Condition, Family, Test }
 import /engine/matrix { Matrix, Vector, dot }
 import /engine/operation { Operation, steps_per_edge }
 import /engine/options { Options }
-import /engine/samples { Sample, Slant, Slants, closed, slanted_edges }
+import /engine/samples { Sample, Slant, Slants, closed, on_edges, slanted_edges }
 
-data Setting { sample: Sample, picks: [u8; 3], first_slant: Slant, stretch: u8, slants: Slants }
+// A subgroup of a sample, on edges that are slanted, stretched and slanted again.
+data Supercell { sample: Sample, picks: [u8; 3], first_slant: Slant, stretch: u8, slants: Slants }
 
 const stretches: List<Vector> = [
   [1, 1, 1],
@@ -25,7 +26,7 @@ const stretches: List<Vector> = [
   [3, 3, 1],
 ]
 
-fn Setting.edges(self) -> Matrix {
+fn Supercell.edges(self) -> Matrix {
   [a, b, c] = stretches[@stretch % stretches.size]
   stretched = matrix.product([[a, 0, 0], [0, b, 0], [0, 0, c]], slanted_edges([@first_slant]))
   matrix.product(slanted_edges(@slants), stretched)
@@ -33,22 +34,14 @@ fn Setting.edges(self) -> Matrix {
 
 // Returns one of the sample's operations on these edges, with the origin moved by twelfths, or none
 // if it doesn't map the supercell's lattice onto itself.
-fn Setting.carried(self, rotation: Matrix, shift: Vector, origin: [u8; 3]) -> Operation? {
-  to_old = matrix.transposed(@edges())
-  (to_new, size) = (matrix.adjugate(to_old), matrix.determinant(to_old))
-  turned = matrix.product(to_new, matrix.product(rotation, to_old))
-  if turned.any(row => row.any(n => n % size != 0)) { return none }
-
+fn Supercell.carried(self, rotation: Matrix, shift: Vector, origin: [u8; 3]) -> Operation? {
   place = matrix.map(origin, n => Int(n) % 12 * (steps_per_edge / 12))
   moved =
     matrix.add(matrix.add(shift, matrix.times_column(rotation, place)), matrix.scaled(place, -1))
-  Operation {
-    rotation: matrix.divided(turned, size),
-    shift: operation.wrapped(matrix.divided_vector(matrix.times_column(to_new, moved), size)),
-  }
+  on_edges(rotation, moved, @edges())
 }
 
-fn Setting.generators(self, origin: [u8; 3] = [0, 0, 0]) -> List<Operation> {
+fn Supercell.generators(self, origin: [u8; 3] = [0, 0, 0]) -> List<Operation> {
   all = closed(@sample.generators).operations
     .filter_map(op => @carried(op.rotation, op.shift, origin))
   old_edges =
@@ -56,7 +49,7 @@ fn Setting.generators(self, origin: [u8; 3] = [0, 0, 0]) -> List<Operation> {
   @picks.map(pick => all[pick % all.size]) + old_edges
 }
 
-fn Setting.grown(self, generators: [Operation]) -> Crystal {
+fn Supercell.crystal(self, generators: [Operation]) -> Crystal {
   cell = Metric.of(@sample.cell()).cell_with(@edges(), 1)
   Crystal.new(cell, generators.map(op => "{op}"), [], Options {})
 }
@@ -237,18 +230,18 @@ fn model_families(operations: [Operation]) -> List<Family> {
 }
 
 test "the conditions are those that the rules give, word for word" (
-  setting: Setting,
+  supercell: Supercell,
   origin: [u8; 3],
 ) {
-  crystal = setting.grown(setting.generators(origin))
+  crystal = supercell.crystal(supercell.generators(origin))
   expect crystal.conditions() == model_families(crystal.operations())
 }
 
 test "a reflection breaks a condition exactly when it's absent, and is given the first" (
-  setting: Setting,
+  supercell: Supercell,
   steps: [i16; 3],
 ) {
-  crystal = setting.grown(setting.generators())
+  crystal = supercell.crystal(supercell.generators())
   conditions = crystal.conditions().flat_map(family => family.members)
   for op in Map.of(crystal.operations(), op => (op.rotation, op)).values() {
     // A multiple of the number of lattice points gets past centering.
@@ -271,8 +264,11 @@ fn words(crystal: Crystal) -> List<(List<Text>, Bool)> {
   crystal.conditions().map(family => (family.members.map(member => "{member}"), family.is_implied))
 }
 
-test "another origin and other generators give the same words" (setting: Setting, origin: [u8; 3]) {
-  every_operation = setting.grown(setting.generators(origin)).operations()
-  expect words(setting.grown(every_operation.reversed()))
-    == words(setting.grown(setting.generators()))
+test "another origin and other generators give the same words" (
+  supercell: Supercell,
+  origin: [u8; 3],
+) {
+  every_operation = supercell.crystal(supercell.generators(origin)).operations()
+  expect words(supercell.crystal(every_operation.reversed()))
+    == words(supercell.crystal(supercell.generators()))
 }

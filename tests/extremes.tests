@@ -3,10 +3,8 @@
 import random
 import /crystal { Atom, Crystal }
 import /engine/cell { Cell, Metric }
-import /engine/matrix
-import /engine/operation { Operation }
 import /engine/options { Options }
-import /engine/samples { Sample, cell_of, parsed, texts }
+import /engine/samples { Sample, cell_of, on_edges, parsed, texts }
 
 fn is_sound(cell: Cell, generators: [Text], edit rng: random.Rng) -> Bool {
   atoms = List.filled_by(3, _ => Atom { label: "X", position: [rng.float(), rng.float(), 0.5] })
@@ -58,14 +56,8 @@ test "real groups on edges that are slanted up to the limit" (sample: Sample, se
   most = 10.pow(rng.between(1, 4))
   (p, q, r) = (rng.between(-most, most), rng.between(-most, most), rng.between(-9, 9))
   edges = [[1, 0, 0], [p, 1, 0], [q, r, 1]]
-  to_old = matrix.transposed(edges)
-  to_new = matrix.adjugate(to_old)
-  var generators = List<Text>()
-  for op in parsed(sample.generators) {
-    rotation = matrix.product(to_new, matrix.product(op.rotation, to_old))
-    shift = operation.wrapped(matrix.times_column(to_new, op.shift))
-    if matrix.is_small(rotation) { generators.push("{Operation { rotation, shift }}") }
-  }
-
+  generators = parsed(sample.generators)
+    .filter_map(op => on_edges(op.rotation, op.shift, edges))
+    .map(op => "{op}")
   expect is_sound(Metric.of(sample.cell()).cell_with(edges, 1), generators, edit rng)
 }

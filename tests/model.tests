@@ -65,20 +65,20 @@ fn is_same_place(x: Triple, y: Triple) -> Bool {
 }
 
 // A subgroup of a sample, with its origin moved by twelfths and its edges slanted.
-data Setting { sample: Sample, picks: [u8; 3], origin: [u8; 3], slants: Slants }
+data Subgroup { sample: Sample, picks: [u8; 3], origin: [u8; 3], slants: Slants }
 
-fn Setting.edges(self) -> Rows { map3(slanted_edges(@slants), edge => floats(edge)) }
+fn Subgroup.edges(self) -> Rows { map3(slanted_edges(@slants), edge => floats(edge)) }
 
-// Takes a position in the sample's own setting to this one.
-fn Setting.carried(self, x: Triple) -> Triple {
+// Takes a position in the sample's own setting to the subgroup's.
+fn Subgroup.carried(self, x: Triple) -> Triple {
   coordinates(@edges(), minus(x, map3(@origin, n => F64(n) / 12.0)))
 }
 
-fn Setting.restored(self, x: Triple) -> Triple {
+fn Subgroup.restored(self, x: Triple) -> Triple {
   plus(along(@edges(), x), map3(@origin, n => F64(n) / 12.0))
 }
 
-fn Setting.written(self, op: Operation) -> Text {
+fn Subgroup.written(self, op: Operation) -> Text {
   [shift, x, y, z] = [[0, 0, 0], [1, 0, 0], [0, 1, 0], [0, 0, 1]].map(
     corner => @carried(image(op, @restored(floats(corner))))
   ) else panic("there are four")
@@ -98,15 +98,15 @@ fn signed(whole: F64, suffix: Str) -> Text {
   "{if whole < 0.0 { "-" } else { "+" }}{whole.abs().to_fixed(0)}{suffix}"
 }
 
-fn Setting.generators(self) -> List<Text> {
+fn Subgroup.generators(self) -> List<Text> {
   all = closed(@sample.generators).operations
   @picks.map(pick => @written(all[pick % all.size]))
 }
 
-// Returns this setting's cell, given the sample's own edges in ångströms.
-fn Setting.cell(self, own: Rows) -> Cell { shape(map3(@edges(), edge => along(own, edge))) }
+// Returns the subgroup's cell, given the sample's own edges in ångströms.
+fn Subgroup.cell(self, own: Rows) -> Cell { shape(map3(@edges(), edge => along(own, edge))) }
 
-fn Setting.grown(self, positions: [Triple], options: Options = Options {}) -> Crystal {
+fn Subgroup.crystal(self, positions: [Triple], options: Options = Options {}) -> Crystal {
   cell = @cell(cartesian_edges(@sample.cell()))
   Crystal.new(
     cell,
@@ -125,7 +125,7 @@ fn shortest_way(edges: Rows, x: Triple) -> Triple {
 }
 
 // Returns the distance in ångströms between two places, trying each nearby cell of the sample's.
-fn Setting.distance(self, x: Triple, y: Triple) -> F64 {
+fn Subgroup.distance(self, x: Triple, y: Triple) -> F64 {
   edges = cartesian_edges(@sample.cell())
   norm(along(edges, shortest_way(edges, along(@edges(), minus(x, y)))))
 }
@@ -155,16 +155,16 @@ fn strain(op: Operation, edges: Rows) -> F64 {
 }
 
 test "a rigid group is accepted and a straining one is refused, however slanted the edges are" (
-  setting: Setting,
+  subgroup: Subgroup,
   seed: u32,
 ) {
   [x, y, z, [size, _, _]] = random_positions(seed, 4) else panic("there are four")
   errors = [x, y, z].map(error => map3(error, e => (e - 0.5) * 10.0.pow(-4.0 * size)))
-  own = map3([0, 1, 2], i => plus(cartesian_edges(setting.sample.cell())[i], errors[i]))
-  edges = map3(setting.edges(), edge => along(own, edge))
-  worst = setting.grown([]).operations().map(op => strain(op, edges)).max()
+  own = map3([0, 1, 2], i => plus(cartesian_edges(subgroup.sample.cell())[i], errors[i]))
+  edges = map3(subgroup.edges(), edge => along(own, edge))
+  worst = subgroup.crystal([]).operations().map(op => strain(op, edges)).max()
     else panic("there's the identity")
-  _ = Crystal.new(setting.cell(own), setting.generators(), [], Options {}) catch refusal {
+  _ = Crystal.new(subgroup.cell(own), subgroup.generators(), [], Options {}) catch refusal {
     expect refusal is :misfit(op, _) and strain(op, edges) > 0.0005
     return
   }
@@ -173,37 +173,37 @@ test "a rigid group is accepted and a straining one is refused, however slanted 
 }
 
 test "an atom that's typed with rounding has the sites of the exact one" (
-  setting: Setting,
+  subgroup: Subgroup,
   grid: [u8; 3],
   seed: u32,
 ) {
   // Eighths in a cubic or tetragonal cell, and sixths in a hexagonal one, are mostly special
   // positions.
-  parts = if setting.sample.cell().gamma == 120.0 { 6.0 } else { 8.0 }
+  parts = if subgroup.sample.cell().gamma == 120.0 { 6.0 } else { 8.0 }
   exact = map3(grid, n => F64(n) / parts)
   error = map3(random_positions(seed, 1)[0], x => (x - 0.5) / 1000.0)
-  crystal = setting.grown([setting.carried(plus(exact, error))])
-  expected = distinct_images(crystal, setting.carried(exact))
+  crystal = subgroup.crystal([subgroup.carried(plus(exact, error))])
+  expected = distinct_images(crystal, subgroup.carried(exact))
   sites = crystal.fill()[0].sites
   expect sites.size == expected.size
   expect expected.all(
-    place => sites.count(site => setting.distance(site.position, place) < 0.02) == 1
+    place => sites.count(site => subgroup.distance(site.position, place) < 0.02) == 1
   )
 }
 
-test "any atom's sites are its images, each once and well apart" (setting: Setting, seed: u32) {
+test "any atom's sites are its images, each once and well apart" (subgroup: Subgroup, seed: u32) {
   positions = random_positions(seed, 10)
-  crystal = setting.grown(positions)
+  crystal = subgroup.crystal(positions)
   for at, orbit in crystal.fill() {
     first = orbit.sites[0].position
-    expect orbit.moved.is_near(setting.distance(first, positions[at]), 1e-5)
+    expect orbit.moved.is_near(subgroup.distance(first, positions[at]), 1e-5)
 
     // The longest move is from 0.15 Å off each of three cubic mirrors, to where they meet.
     expect orbit.moved < 0.696
     expect orbit.sites.size == distinct_images(crystal, first).size
     expect orbit.sites.all(site => is_same_place(site.position, image(site.operation, first)))
     expect orbit.sites.all(site => site.position.all(x => 0.0 <= x < 1.0))
-    expect orbit.sites[1..].all(site => setting.distance(site.position, first) > 0.3)
+    expect orbit.sites[1..].all(site => subgroup.distance(site.position, first) > 0.3)
   }
 }
 
@@ -243,10 +243,10 @@ fn amplitude(reflection: [Int; 3], positions: [Triple]) -> F64 {
 }
 
 test "a reflection is listed exactly when the filled cell's waves cancel" (
-  setting: Setting,
+  subgroup: Subgroup,
   seed: u32,
 ) {
-  crystal = setting.grown(random_positions(seed, 3), Options { merge_distance: 0.0 })
+  crystal = subgroup.crystal(random_positions(seed, 3), Options { merge_distance: 0.0 })
   orbits = crystal.fill().map(orbit => orbit.sites.map(site => site.position))
   listed = crystal.absences([3, 3, 3]).map(absence => floats(absence.reflection))
   for n in 0..343 {
@@ -264,8 +264,8 @@ fn cancels(op: Operation, reflection: [Int; 3]) -> Bool {
   })
 }
 
-test "the earliest centering is blamed, or else the earliest operation" (setting: Setting) {
-  crystal = setting.grown([])
+test "the earliest centering is blamed, or else the earliest operation" (subgroup: Subgroup) {
+  crystal = subgroup.crystal([])
   operations = crystal.operations()
   for absence in crystal.absences([2, 2, 2]) {
     guilty = operations.filter(op => cancels(op, absence.reflection))
@@ -276,18 +276,18 @@ test "the earliest centering is blamed, or else the earliest operation" (setting
 
 // The spacings are worked out on the sample's own edges, where no index within reach is above 5.
 test "a list by resolution has every absence within it, however slanted the edges are" (
-  setting: Setting,
+  subgroup: Subgroup,
   seed: u32,
 ) {
-  crystal = setting.grown([])
+  crystal = subgroup.crystal([])
   min_spacing = 2.5 + 2.0 * random_positions(seed, 1)[0][0]
-  edges = cartesian_edges(setting.sample.cell())
+  edges = cartesian_edges(subgroup.sample.cell())
   reciprocal = map3([0, 1, 2], i => cross(edges[(i + 1) % 3], edges[(i + 2) % 3]))
   var expected = List<[Int; 3]>()
   for n in 0..13 * 13 * 13 {
     own = [n / 169 - 6, n / 13 % 13 - 6, n % 13 - 6]
     if norm(along(reciprocal, floats(own))) * min_spacing > volume(edges) { continue }
-    reflection = reindexed(own, slanted_edges(setting.slants))
+    reflection = reindexed(own, slanted_edges(subgroup.slants))
     if crystal.absence(reflection) is not none { expected.push(reflection) }
   }
 
@@ -306,8 +306,8 @@ fn reindexed(reflection: [Int; 3], edges: [[Int; 3]; 3]) -> [Int; 3] {
   map3(edges, edge => [0, 1, 2].sum(i => edge[i] * reflection[i]))
 }
 
-test "the reduced cell holds the same crystal" (setting: Setting, seed: u32) {
-  crystal = setting.grown(random_positions(seed, 2) + [setting.carried([0.0, 0.0, 0.0])])
+test "the reduced cell holds the same crystal" (subgroup: Subgroup, seed: u32) {
+  crystal = subgroup.crystal(random_positions(seed, 2) + [subgroup.carried([0.0, 0.0, 0.0])])
   (found, reduced) = (crystal.reduced_cell(), crystal.reduced())
 
   // Its edges are right-handed lattice vectors that have the shape it reports.
@@ -366,7 +366,7 @@ fn limits_around(needed: Int) -> List<Int> {
 }
 
 test "a list is whole if it's within both limits, or else refused for the first that it's over" (
-  setting: Setting,
+  subgroup: Subgroup,
   is_reduced: Bool,
   seed: u32,
 ) {
@@ -377,11 +377,11 @@ test "a list is whole if it's within both limits, or else refused for the first 
   )
 
   is_merged = each(false, true)
-  usual = if is_reduced { setting.grown([]).reduced() } else { setting.grown([]) }
+  usual = if is_reduced { subgroup.crystal([]).reduced() } else { subgroup.crystal([]) }
   (size, whole) = (request.search_size(usual.cell()), request.answer(usual, is_merged))
   for max_reflections in limits_around(size) {
     for max_absences in limits_around(whole.size) {
-      crystal = setting.grown([], Options { max_reflections, max_absences })
+      crystal = subgroup.crystal([], Options { max_reflections, max_absences })
       limited = if is_reduced { crystal.reduced() } else { crystal }
       if size > max_reflections {
         expect request.answer(limited, is_merged) fails :too_many_reflections(count, limit)
@@ -421,7 +421,7 @@ fn weeded(absences: [Absence], crystal: Crystal) -> List<Absence> {
 }
 
 test "a merged list is the whole one weeded by hand, however slanted the edges are" (
-  setting: Setting,
+  subgroup: Subgroup,
   is_reduced: Bool,
   seed: u32,
 ) {
@@ -431,7 +431,7 @@ test "a merged list is the whole one weeded by hand, however slanted the edges a
     Request.by_resolution(2.5 + 3.0 * rng.float()),
   )
 
-  crystal = if is_reduced { setting.grown([]).reduced() } else { setting.grown([]) }
+  crystal = if is_reduced { subgroup.crystal([]).reduced() } else { subgroup.crystal([]) }
   expect request.answer(crystal, is_merged: true)
     == weeded(request.answer(crystal, is_merged: false), crystal)
 }

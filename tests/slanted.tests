@@ -6,7 +6,9 @@ import /engine/cell { Cell }
 import /engine/matrix { Matrix, Vector }
 import /engine/operation { Operation }
 import /engine/options { Options }
-import /engine/samples { Sample, Slant, Slants, cell_of, closed, has_shape, slanted_edges, texts }
+import /engine/samples {
+  Sample, Slant, Slants, cell_of, closed, has_shape, on_edges, slanted_edges, texts,
+}
 import ./crystals { grown, indices }
 
 // A rhombohedron of 20 Å and 80°, and R-3c on the same axes.
@@ -92,9 +94,11 @@ fn products_of(sample: Sample) -> Matrix {
 }
 
 // A sample on other edges, which are given in terms of its ordinary ones.
-data Setting { sample: Sample, edges: Matrix }
+data SlantedSample { sample: Sample, edges: Matrix }
 
-fn Setting.cell(self) -> Cell {
+fn ordinary(sample: Sample) -> SlantedSample { SlantedSample { sample, edges: matrix.identity } }
+
+fn SlantedSample.cell(self) -> Cell {
   g = matrix.product(@edges, matrix.product(products_of(@sample), matrix.transposed(@edges)))
   [a, b, c] = matrix.map([0, 1, 2], i => F64(g[i][i]).sqrt())
   [alpha, beta, gamma] = matrix.map(
@@ -105,57 +109,51 @@ fn Setting.cell(self) -> Cell {
 }
 
 // Returns a·b·c over the volume. A cell counts as flat if that's over a million.
-fn Setting.slant(self) -> F64 {
+fn SlantedSample.slant(self) -> F64 {
   cell = @cell()
   cell.a * cell.b * cell.c / F64(matrix.determinant(products_of(@sample))).sqrt()
 }
 
 // Returns the sample's operations, apart from any whose coefficients are too large on these edges.
-fn Setting.operations(self) -> List<Operation> {
-  to_old = matrix.transposed(@edges)
-  to_new = matrix.adjugate(to_old)
-  closed(@sample.generators).operations.filter_map(op => {
-    rotation = matrix.product(to_new, matrix.product(op.rotation, to_old))
-    shift = operation.wrapped(matrix.times_column(to_new, op.shift))
-    if matrix.is_small(rotation) { Operation { rotation, shift } } else { none }
-  })
+fn SlantedSample.operations(self) -> List<Operation> {
+  closed(@sample.generators).operations.filter_map(op => on_edges(op.rotation, op.shift, @edges))
 }
 
-fn Setting.grown(self) -> Crystal {
+fn SlantedSample.crystal(self) -> Crystal {
   Crystal.new(@cell(), @operations().map(op => "{op}"), [], Options {})
 }
 
 // Returns the share by which rounding the cell's own six numbers may have changed a length.
-fn Setting.doubt(self) -> F64 {
+fn SlantedSample.doubt(self) -> F64 {
   cell = @cell()
   [x, y, z] = matrix.map([cell.alpha, cell.beta, cell.gamma], angle => angle.to_radians().sin())
   4e-15 * @slant() * (1.0 + x * y * z * @slant())
 }
 
-// Returns a setting whose slant is anything up to the most that's accepted.
-fn drawn(sample: Sample, seed: u32) -> Setting {
+// Returns the sample with a slant of anything up to the most that's accepted.
+fn drawn(sample: Sample, seed: u32) -> SlantedSample {
   var rng = random.new(seed), slants = List<Slant>()
   most = 10.0.pow(5.99 * rng.float().sqrt())
-  var setting = Setting { sample, edges: matrix.identity }
-  while setting.slant() <= most {
+  var slanted = ordinary(sample)
+  while slanted.slant() <= most {
     slants.push(Slant { from: rng.below(3), to: rng.below(3), times: rng.below(5) - 2 })
-    setting.edges = slanted_edges(slants)
+    slanted.edges = slanted_edges(slants)
   }
 
   while slants.pop() is not none {
-    setting.edges = slanted_edges(slants)
-    if setting.operations().size == sample.order { break }
+    slanted.edges = slanted_edges(slants)
+    if slanted.operations().size == sample.order { break }
   }
 
-  setting
+  slanted
 }
 
 test "the reduced edges are as long on any axes as on ordinary ones" (sample: Sample, seed: u32) {
-  setting = drawn(sample, seed)
-  found = setting.grown().reduced_cell().cell
-  expected = Setting { sample, edges: matrix.identity }.grown().reduced_cell().cell
+  slanted = drawn(sample, seed)
+  found = slanted.crystal().reduced_cell().cell
+  expected = ordinary(sample).crystal().reduced_cell().cell
   for share in [found.a / expected.a, found.b / expected.b, found.c / expected.c] {
-    expect share.is_near(1.0, setting.doubt() + 1e-12)
+    expect share.is_near(1.0, slanted.doubt() + 1e-12)
   }
 }
 
@@ -171,17 +169,17 @@ test "on any axes, the first absences are listed at their spacing, and not just 
   seed: u32,
 ) {
   set_time_limit(120s)
-  absent = indices(Setting { sample, edges: matrix.identity }.grown().absences([2, 2, 2]))
+  absent = indices(ordinary(sample).crystal().absences([2, 2, 2]))
   widest = absent.map(hkl => spacing_of(hkl, sample)).max() else return
-  setting = drawn(sample, seed)
+  slanted = drawn(sample, seed)
   expected = absent
     .filter(hkl => spacing_of(hkl, sample) == widest)
-    .map(hkl => matrix.times_column(setting.edges, hkl))
+    .map(hkl => matrix.times_column(slanted.edges, hkl))
     .sorted_by(hkl => (hkl[0], hkl[1], hkl[2]))
 
-  crystal = setting.grown()
-  expect indices(crystal.absences_to_resolution(widest * (1.0 - setting.doubt()))) == expected
-  expect crystal.absences_to_resolution(widest * (1.0 + 1.1e-9 + setting.doubt())).is_empty()
+  crystal = slanted.crystal()
+  expect indices(crystal.absences_to_resolution(widest * (1.0 - slanted.doubt()))) == expected
+  expect crystal.absences_to_resolution(widest * (1.0 + 1.1e-9 + slanted.doubt())).is_empty()
 }
 
 test "a set of equivalents is whole or missing, even at the float where it drops out" (
@@ -190,11 +188,11 @@ test "a set of equivalents is whole or missing, even at the float where it drops
   pick: u8,
 ) {
   set_time_limit(120s)
-  absent = indices(Setting { sample, edges: matrix.identity }.grown().absences([2, 2, 2]))
+  absent = indices(ordinary(sample).crystal().absences([2, 2, 2]))
   if absent.is_empty() { return }
   own = absent[pick % absent.size]
-  setting = Setting { sample, edges: each(matrix.identity, slanted_edges(slants)) }
-  (crystal, hkl) = (setting.grown(), matrix.times_column(setting.edges, own))
+  slanted = SlantedSample { sample, edges: each(matrix.identity, slanted_edges(slants)) }
+  (crystal, hkl) = (slanted.crystal(), matrix.times_column(slanted.edges, own))
 
   // This closes in on the last resolution at which the reflection is listed.
   var with_it = spacing_of(own, sample), without_it = with_it * (1.0 + 1.1e-9)
