@@ -84,119 +84,153 @@ pub spec fn is_fair(refusal: Refusal, generators: [Operation], max_lattice_point
   }
 }
 
+// Whether the group has the generators and only their products, and is within the limit.
+spec fn is_closure(symmetry: Group, generators: [Operation], max_lattice_points: Int) -> Bool {
+  (every generator in generators { symmetry.operations.has(generator) })
+    and is_generated(symmetry.operations, generators)
+    and symmetry.translations().size <= max(max_lattice_points, 1)
+}
+
+// Whether a refusal is of a kind that closing gives, and what it says is true.
+spec fn is_reason_not_to_close(
+  refusal: Refusal,
+  generators: [Operation],
+  max_lattice_points: Int,
+) -> Bool {
+  refusal is :endless_generator(_)
+      | :endless_product(_, _, _)
+      | :too_many_lattice_points(_)
+      | :too_skewed
+    and is_fair(refusal, generators, max_lattice_points)
+}
+
 // Up to this many generators, it's about as quick to try them all as to pick out those that count.
 const few_generators = 48
 
 // Returns every product of the generators.
+//
+// `close_in_order` decides the order and the refusals. With a long list, such as a saved group,
+// most of its work would be to make sure that nothing is left. So `close_in_any_order` first finds
+// out quickly what the group is, and the search stops once it has all of that.
 pub fn close(generators: [Operation], max_lattice_points: Int) -> Group fails Refusal {
-  claim if succeeds {
-    every generator in generators { result.operations.has(generator) }
-  }
-
-  claim if succeeds { is_generated(result.operations, generators) }
-  claim if succeeds { result.translations().size <= max(max_lattice_points, 1) }
+  // These follow from `close_in_order`'s. They're here too so that they cover the shortcut, and any
+  // that's added later.
+  claim if succeeds { is_closure(result, generators, max_lattice_points) }
   claim if fails refusal {
-    refusal is :endless_generator(_)
-        | :endless_product(_, _, _)
-        | :too_many_lattice_points(_)
-        | :too_skewed
-      and is_fair(refusal, generators, max_lattice_points)
+    is_reason_not_to_close(refusal, generators, max_lattice_points)
   }
 
   is_long = generators.size > few_generators
-  whole = if is_long { close_by_few(generators, max_lattice_points) } else { none }
-  search(generators, max_lattice_points, whole)
+  expected = if is_long { close_in_any_order(generators, max_lattice_points) } else { none }
+  close_in_order(generators, max_lattice_points, expected)
 }
 
 // Returns the same group as `close` in another order, or none if that would fail. It uses only the
 // generators that the earlier ones don't give. Each at least doubles the group, so there are few.
-fn close_by_few(generators: [Operation], max_lattice_points: Int) -> Group? {
+fn close_in_any_order(generators: [Operation], max_lattice_points: Int) -> Group? {
   var needed = List<Operation>()
   loop {
-    found = search(needed, max_lattice_points, none) catch _ { return none }
+    found = close_in_order(needed, max_lattice_points, expected: none) catch _ { return none }
     members = Set.of(found.operations)
     needed.push(generators.first_where(generator => not members.has(generator)) else return found)
   }
 }
 
-// Lists each operation followed by each generator, and stops early if that comes to `whole`. This
-// always ends, because an infinite group of integer matrices has an element of infinite order, and
-// the search stops at the first one.
-fn search(generators: [Operation], max_lattice_points: Int, whole: Group?) -> Group fails Refusal {
-  claim if succeeds {
-    every generator in generators { result.operations.has(generator) }
-  }
-
-  claim if succeeds { is_generated(result.operations, generators) }
-  claim if succeeds { result.translations().size <= max(max_lattice_points, 1) }
+// Lists the identity, and then each listed operation followed by each generator. This always ends,
+// because an infinite group of integer matrices has an element of infinite order, and the search
+// stops at the first one.
+//
+// `expected` only saves time. The claims hold whichever group it is.
+fn close_in_order(generators: [Operation], max_lattice_points: Int, expected: Group?) -> Group
+    fails Refusal {
+  claim if succeeds { is_closure(result, generators, max_lattice_points) }
   claim if fails refusal {
-    refusal is :endless_generator(_)
-        | :endless_product(_, _, _)
-        | :too_many_lattice_points(_)
-        | :too_skewed
-      and is_fair(refusal, generators, max_lattice_points)
+    is_reason_not_to_close(refusal, generators, max_lattice_points)
   }
 
   for generator in generators {
     if not order.has_finite_order(generator.rotation) { fail Refusal.endless_generator(generator) }
   }
 
-  var operations: List<Operation> = [operation.identity], seen = Set.of(operations)
-
-  // In the end, each rotation has one operation for each lattice point.
-  var shift_counts = Map<Matrix, Int>.of_pairs([(matrix.identity, 1)])
-  var done = 0
+  var search = Search(), done = 0
   proof order.identity_is_periodic()
-  while done < operations.size {
-    invariant 0 <= done <= operations.size and is_sound(operations, seen, generators)
-    invariant is_expanded(operations, done, generators)
-      and is_tally(shift_counts, operations, max_lattice_points)
+  while done < search.operations.size {
+    invariant 0 <= done <= search.operations.size
+    invariant search.has_reached(done, generators, max_lattice_points)
 
-    for at, generator in generators {
-      invariant done < operations.size and is_sound(operations, seen, generators)
-      invariant is_expanded(operations, done, generators)
-        and is_tally(shift_counts, operations, max_lattice_points)
-      invariant every g in 0..at { has_product(operations, operations[done], generators[g]) }
-
-      prove is_product_of(operations[done], generators)
-      product = finite_product(operations[done], generator)
-      if seen.has(product) { continue }
-
-      edit shift_count = shift_counts.get_or_insert(product.rotation, 0)
-      if shift_count >= max_lattice_points {
-        prove is_one_too_many(product, operations, generators, max_lattice_points)
-        fail Refusal.too_many_lattice_points(max_lattice_points)
-      }
-
-      shift_count += 1
-      proof one_more_product(operations, generators, done, at, product)
-      seen.add(product)
-      operations.push(product)
-    }
-
+    search.add_products(done, generators, max_lattice_points)
     done += 1
 
-    // Once the whole group is listed, the products that are left can only repeat it.
-    if whole is some(known)
-        and known.operations.size == seen.size
-        and Set.of(known.operations) == seen {
-      proof whole_is_expanded(operations, generators, known)
-      done = operations.size
+    // Once a whole group is listed, the products that are left can only repeat it.
+    if expected is some(whole) and search.has_listed(whole) {
+      proof whole_is_expanded(search.operations, generators, whole)
+      break
     }
   }
 
-  prove every generator in generators { operations.has(generator) } by {
-    has_generator(operations, generators, generator)
+  proof expanded_is_closed(search.operations, generators)
+  proof tally_limits_translations(search.shift_counts, search.operations, max_lattice_points)
+  Group { operations: search.operations }
+}
+
+// The products that have been found so far.
+type Search {
+  operations: List<Operation>,
+  seen: Set<Operation>,
+  // How many have each rotation. In the end, each rotation has one for each lattice point.
+  shift_counts: Map<Matrix, Int>,
+}
+
+fn Search.new() -> Search {
+  operations: List<Operation> = [operation.identity]
+  Search {
+    seen: Set.of(operations),
+    operations,
+    shift_counts: Map<Matrix, Int>.of_pairs([(matrix.identity, 1)]),
+  }
+}
+
+// Follows the operation at this position by each generator, and lists the products that are new.
+// It's inline since with few generators, the call would show in the time that closing takes.
+inline fn Search.add_products(edit self, at: Int, generators: [Operation], max_lattice_points: Int)
+    fails Refusal {
+  proved require 0 <= at < @operations.size, @has_reached(at, generators, max_lattice_points)
+
+  claim if succeeds {
+    at < @operations.size and @has_reached(at + 1, generators, max_lattice_points)
   }
 
-  prove every first in operations {
-    every j in 0..operations.size { has_product(operations, first, operations[j]) }
-  } by {
-    is_closed_at(operations, generators, first, j)
+  claim if fails refusal {
+    is_reason_not_to_close(refusal, generators, max_lattice_points)
   }
 
-  proof tally_limits_translations(shift_counts, operations, max_lattice_points)
-  Group { operations }
+  first = @operations[at]
+  for g, generator in generators {
+    invariant at < @operations.size and @operations[at] == first
+    invariant is_sound(@operations, @seen, generators)
+    invariant is_expanded(@operations, at, generators)
+      and is_tally(@shift_counts, @operations, max_lattice_points)
+    invariant every i in 0..g { has_product(@operations, first, generators[i]) }
+
+    prove is_product_of(first, generators)
+    product = finite_product(first, generator)
+    if @seen.has(product) { continue }
+
+    edit shift_count = @shift_counts.get_or_insert(product.rotation, 0)
+    if shift_count >= max_lattice_points {
+      prove is_one_too_many(product, @operations, generators, max_lattice_points)
+      fail Refusal.too_many_lattice_points(max_lattice_points)
+    }
+
+    shift_count += 1
+    proof one_more_product(@operations, generators, at, g, product)
+    @seen.add(product)
+    @operations.push(product)
+  }
+}
+
+fn Search.has_listed(self, whole: Group) -> Bool {
+  whole.operations.size == @seen.size and Set.of(whole.operations) == @seen
 }
 
 fn finite_product(first: Operation, second: Operation) -> Operation fails Refusal {

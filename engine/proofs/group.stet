@@ -2,7 +2,14 @@
 
 part of group
 
-// What holds of the operations at each stage of the search.
+// What holds of a search once its first `done` operations have been followed by every generator.
+spec fn Search.has_reached(self, done: Int, generators: [Operation], limit: Int) -> Bool {
+  is_sound(@operations, @seen, generators)
+    and is_expanded(@operations, done, generators)
+    and is_tally(@shift_counts, @operations, limit)
+}
+
+// Whether these are different products of finite order, and are just the ones that have been seen.
 spec fn is_sound(operations: [Operation], seen: Set<Operation>, generators: [Operation]) -> Bool {
   are_products(operations, generators)
     and (every op in operations { order.is_periodic(op.rotation) })
@@ -64,6 +71,26 @@ proof fn whole_is_expanded(operations: [Operation], generators: [Operation], who
   } by {
     has_generator(operations, generators, generator)
     prove operations.has(whole.product(first, generator))
+  }
+}
+
+// A search that has nothing left to try has the generators, and every product of its operations.
+proof fn expanded_is_closed(operations: [Operation], generators: [Operation]) {
+  require are_products(operations, generators), is_expanded(operations, operations.size, generators)
+
+  claim every generator in generators { operations.has(generator) }
+  claim every first in operations {
+    every second in operations { has_product(operations, first, second) }
+  }
+
+  prove every generator in generators { operations.has(generator) } by {
+    has_generator(operations, generators, generator)
+  }
+
+  prove every first in operations {
+    every j in 0..operations.size { has_product(operations, first, operations[j]) }
+  } by {
+    is_closed_at(operations, generators, first, j)
   }
 }
 
