@@ -22,6 +22,14 @@ pub table Cause | words: Str {
   glide_plane   | "glide plane"
 }
 
+// Returns the kind of an operation that forces some absence.
+pub fn cause_of(op: Operation) -> Cause {
+  if op.is_translation() { return :centering }
+
+  // Of the operations that change hand, only a mirror leaves any reflection as it is.
+  if matrix.determinant(op.rotation) > 0 { :screw_axis } else { :glide_plane }
+}
+
 // A reflection that must be missing, and why.
 pub data Absence {
   reflection: Reflection,
@@ -34,20 +42,21 @@ pub data Absence {
 Absence is Shown {
   fn text(self) -> Text {
     [h, k, l] = @reflection
-    steps = phase(@reflection, @operation.shift)
+    steps = scattered_phase(@reflection, @operation.shift)
     "({h} {k} {l}) is absent: the {@cause.words} ({@operation}) puts each atom's copy {notation.fraction(steps)} of a wave out of phase, so their waves cancel"
   }
 }
 
 // Returns the phase of a wave that's scattered from a point, in steps of a whole wave.
-fn phase(reflection: Reflection, point: operation.Point) -> Int {
+fn scattered_phase(reflection: Reflection, point: operation.Point) -> Int {
   matrix.dot(reflection, point).floor_mod(steps_per_edge)
 }
 
 fn forces(op: Operation, reflection: Reflection) -> Bool {
   claim result == is_forced_by(op, reflection)
 
-  matrix.row_times(reflection, op.rotation) == reflection and phase(reflection, op.shift) != 0
+  matrix.row_times(reflection, op.rotation) == reflection
+    and scattered_phase(reflection, op.shift) != 0
 }
 
 // The rule for an absence, as a textbook has it: hR = h, and h·t isn't a whole number.
@@ -140,13 +149,11 @@ pub fn find(reflection: Reflection, operations: [Operation]) -> Absence? {
   // Centering comes first. A plain rotation or mirror that's combined with it can force the same
   // absence, and would then be called a screw axis or a glide plane that isn't there.
   if operations.first_where(op => op.is_translation() and forces(op, reflection)) is some(op) {
-    return Absence { reflection, operation: op, cause: :centering }
+    return Absence { reflection, operation: op, cause: cause_of(op) }
   }
 
-  // Of the operations that change hand, only a mirror leaves any reflection as it is.
   op = try operations.first_where(op => forces(op, reflection))
-  cause = if matrix.determinant(op.rotation) > 0 { Cause.screw_axis } else { Cause.glide_plane }
-  Absence { reflection, operation: op, cause }
+  Absence { reflection, operation: op, cause: cause_of(op) }
 }
 
 // Returns the wanted absences within the limits, in order of h, then k, then l. It's all of them or
@@ -240,8 +247,9 @@ spec fn lists_before(
 pub proof fn every_copy_is_out_of_phase(op: Operation, hkl: Reflection, atom: operation.Point) {
   require is_forced_by(op, hkl)
 
-  claim phase(hkl, op.apply(atom)) == (phase(hkl, atom) + phase(hkl, op.shift)) % steps_per_edge
-  claim phase(hkl, op.apply(atom)) != phase(hkl, atom)
+  claim scattered_phase(hkl, op.apply(atom))
+    == (scattered_phase(hkl, atom) + scattered_phase(hkl, op.shift)) % steps_per_edge
+  claim scattered_phase(hkl, op.apply(atom)) != scattered_phase(hkl, atom)
 
   unwrapped = matrix.add(matrix.times_column(op.rotation, atom), op.shift)
   operation.wrapping_keeps_phase(hkl, unwrapped)

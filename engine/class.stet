@@ -159,23 +159,23 @@ ReflectionClass is Shown {
 }
 
 fn zone_name(axis: Vector) -> Text {
-  dependent = dependent_index(axis) else return "{letters} with {sum_of(axis)}=0"
+  dependent = dependent_index(axis) else return "{letters} with {format_sum(axis)}=0"
   var parts = matrix.identity
   parts[dependent] = matrix.add(parts[dependent], matrix.scaled(axis, -axis[dependent]))
-  joined(parts.map(part => sum_of(part)))
+  joined(parts.map(part => format_sum(part)))
 }
 
 fn row_name(first: Vector) -> Text {
   free = free_index(first)
   joined(first.map(n => {
     common = n.gcd(first[free]) * first[free].sign()
-    numerator = sum_of(matrix.scaled(matrix.identity[free], n / common))
+    numerator = format_sum(matrix.scaled(matrix.identity[free], n / common))
     if common == first[free] { numerator } else { "{numerator}/{first[free] / common}" }
   }))
 }
 
 // Writes a sum of indices, such as `2h+l`.
-pub fn sum_of(coefficients: Vector) -> Text {
+pub fn format_sum(coefficients: Vector) -> Text {
   if coefficients == [0, 0, 0] { "0" } else { notation.combination(coefficients, letters) }
 }
 

@@ -284,7 +284,11 @@ spec fn all_leave_alone(operations: [Operation], reflections: ReflectionClass) -
 }
 
 // Whether each operation forces just the reflections of the class that its shift puts out of phase.
-spec fn stand_for(shifts: [Point], operations: [Operation], reflections: ReflectionClass) -> Bool {
+spec fn are_shifts_of(
+  shifts: [Point],
+  operations: [Operation],
+  reflections: ReflectionClass,
+) -> Bool {
   shifts.size == operations.size and every at, op in operations {
     every hkl: Vector {
       if reflections.contains(hkl) { is_forced_by(op, hkl) != is_in_phase(hkl, shifts[at]) }
@@ -295,13 +299,13 @@ spec fn stand_for(shifts: [Point], operations: [Operation], reflections: Reflect
 fn visible_shifts(operations: [Operation], reflections: ReflectionClass) -> List<Point> {
   proved require all_leave_alone(operations, reflections)
 
-  claim stand_for(result, operations, reflections)
+  claim are_shifts_of(result, operations, reflections)
 
   operations.map(op => phase.visible_part(op.shift, reflections))
 }
 
 fn tests_for(reflections: ReflectionClass, operations: [Operation], shifts: [Point]) -> List<Test> {
-  proved require stand_for(shifts, operations, reflections)
+  proved require are_shifts_of(shifts, operations, reflections)
 
   claim every each in result {
     operations.has(each.operation) and each.is_justified(reflections)
@@ -333,7 +337,7 @@ fn test_for(
   operations: [Operation],
   shifts: [Point],
 ) -> Test {
-  proved require stand_for(shifts, operations, reflections)
+  proved require are_shifts_of(shifts, operations, reflections)
 
   claim operations.has(result.operation) and result.is_justified(reflections)
   claim every hkl: Vector {
@@ -342,7 +346,7 @@ fn test_for(
 
   Congruence { coefficients, divisor } = congruence.for_shift(shift, reflections)
   op = operations[first_that_implies(shift, shifts)]
-  Test { coefficients, divisor, operation: op, cause: cause_of(op) }
+  Test { coefficients, divisor, operation: op, cause: absence.cause_of(op) }
 }
 
 // Returns the position of the first shift that has this one among its multiples.
@@ -361,9 +365,4 @@ fn first_that_implies(wanted: Point, shifts: [Point]) -> Size {
   }
 
   panic("the shift is one of them")
-}
-
-fn cause_of(op: Operation) -> Cause {
-  if op.is_translation() { return :centering }
-  if matrix.determinant(op.rotation) > 0 { :screw_axis } else { :glide_plane }
 }

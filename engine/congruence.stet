@@ -10,7 +10,7 @@ import ./phase { is_in_phase }
 pub data Congruence { coefficients: Vector, divisor: Int } where divisor > 0
 
 Congruence is Shown {
-  fn text(self) -> Text { "{class.sum_of(@coefficients)}={@divisor}n" }
+  fn text(self) -> Text { "{class.format_sum(@coefficients)}={@divisor}n" }
 }
 
 pub spec fn Congruence.holds(self, hkl: Vector) -> Bool {

@@ -1,4 +1,5 @@
-// Merges the absences that symmetry makes equivalent, and keeps one of each set.
+// Merges the absences that symmetry makes equivalent, and keeps the largest of each set, which goes
+// by h, then k, then l.
 //
 // An operation (R, t) carries the reflection h into hR. Its opposite counts as equivalent too,
 // since a pattern has a center of symmetry whether or not the crystal does.
@@ -91,8 +92,9 @@ pub spec fn is_fair(
   )
 }
 
-// Returns what `absence.list` would, but with only the last of each set of equivalents. The others
-// are passed over in the search, so they take no memory and don't count toward `max_absences`.
+// Returns what `absence.list` would, but with only the largest of each set of equivalents. The
+// others are passed over in the search, so they take no memory and don't count toward
+// `max_absences`.
 pub fn merged_list(
   limits: IndexLimits,
   symmetry: Group,
@@ -123,14 +125,15 @@ pub fn merged_list(
 
   rotations = symmetry.rotations()
   prove every hkl: Reflection {
-    is_last(hkl, rotations, limits, is_wanted) == is_largest(hkl, limits, operations, is_wanted)
+    is_largest_under(hkl, rotations, limits, is_wanted)
+      == is_largest(hkl, limits, operations, is_wanted)
   }
 
   merged = absence.list(
     limits,
     symmetry.operations,
     options,
-    hkl => is_wanted(hkl) and is_last(hkl, rotations, limits, is_wanted),
+    hkl => is_wanted(hkl) and is_largest_under(hkl, rotations, limits, is_wanted),
   )
 
   proof largest_are_distinct(merged, limits, symmetry, is_wanted)
@@ -145,8 +148,9 @@ pub fn merged_list(
   merged
 }
 
-// Whether none of a reflection's equivalents takes its place.
-fn is_last(
+// Whether a reflection is the largest of its set that's wanted and within the limits. This is what
+// `is_largest` says, worked out a rotation at a time.
+fn is_largest_under(
   hkl: Reflection,
   rotations: [Rotation],
   limits: IndexLimits,
