@@ -8,6 +8,9 @@ pub data Options {
   // 30 Å, as in a cube of 17 Å, and to three if it's under 300 Å. In a larger cell, type another
   // place, or raise this to over a hundredth of that diagonal for two places, or a thousandth for
   // three.
+  //
+  // It can't pass a third of the lattice's shortest repeat, which is the reduced cell's a, or the
+  // crystal is refused as too fine. So a thin cell may need another decimal place instead.
   merge_distance: F64 = 0.3,
   // How much an operation may change a length, as a share of that length.
   length_tolerance: F64 = 0.001,
