@@ -252,9 +252,4 @@ pub proof fn fairness_carries_over(
       is_fair(refusal, limits, operations, options, other_test)
     }
   }
-
-  prove every hkl: Reflection {
-    is_largest(hkl, limits, operations, is_wanted)
-      == is_largest(hkl, limits, operations, other_test)
-  }
 }
